@@ -15,3 +15,16 @@ pub fn between(from: Vector, to: Vector, share: F64) -> Vector { from + (to - fr
 pub fn is_within(point: Vector, limit: F64) -> Bool {
   point.x.abs() <= limit and point.y.abs() <= limit and point.z.abs() <= limit
 }
+
+pub fn limited(v: Vector, longest: F64) -> Vector {
+  length = v.length()
+  if length > longest { v * (longest / length) } else { v }
+}
+
+// What's left of `v` once its part along a unit axis is taken away.
+pub fn across(v: Vector, axis: Vector) -> Vector { v - axis * v.dot(axis) }
+
+// Turns `v` about a unit axis, by the right-hand rule.
+pub fn turned(v: Vector, axis: Vector, angle: F64) -> Vector {
+  axis * v.dot(axis) + across(v, axis) * angle.cos() + axis.cross(v) * angle.sin()
+}

@@ -9,9 +9,13 @@ pub const segment_length = 2.0 * open_radius * (pi / F64(segment_count)).sin()
 // These are for one segment or joint, in newtons a meter and newton meters a radian.
 const stretch_stiffness = 40_000.0
 const bend_stiffness = 2.0 / segment_length
-const twist_stiffness = 2.0 / segment_length
+const twist_stiffness = 3.5 / segment_length
 
-// The way that a segment faces. Think of the stripe as pointing at a line painted along the wire.
+// The wire is a flat band, as in a real tent, so it's this much harder to bend edgeways. A round
+// wire would wind up like a telephone cord, and never settle into coils.
+const edge_stiffness = 4.0 / segment_length
+
+// The way that a segment faces. The stripe points at a line painted along one edge of the band.
 pub data Frame { tangent: Vector, stripe: Vector }
 
 pub fn tension(length: F64) -> F64 { stretch_stiffness * (length - segment_length) }
@@ -20,13 +24,22 @@ pub fn tension(length: F64) -> F64 { stretch_stiffness * (length - segment_lengt
 pub fn joint_torque(before: Frame, after: Frame) -> Vector {
   bending = before.tangent.cross(after.tangent) * (2.0 * bend_stiffness)
   twisting = (before.tangent + after.tangent) * (twist_stiffness * twist(before, after))
+  leaning = (before.tangent.cross(after.stripe) - before.stripe.cross(after.tangent)) / 2.0
   (bending + twisting) / (1.0 + before.tangent.dot(after.tangent))
+    + leaning * (edge_stiffness * edge_bend(before, after))
 }
 
 // The joules that a joint stores. `joint_torque` is the slope of this.
 pub fn joint_energy(before: Frame, after: Frame) -> F64 {
   straightness = (1.0 + before.tangent.dot(after.tangent)) / 2.0
-  twist_stiffness * twist(before, after).powi(2) / 2.0 - 2.0 * bend_stiffness * straightness.ln()
+  twist_stiffness * twist(before, after).powi(2) / 2.0
+    + edge_stiffness * edge_bend(before, after).powi(2) / 2.0
+    - 2.0 * bend_stiffness * straightness.ln()
+}
+
+// How far the wire bends toward its stripe at a joint.
+fn edge_bend(before: Frame, after: Frame) -> F64 {
+  (after.tangent.dot(before.stripe) - before.tangent.dot(after.stripe)) / 2.0
 }
 
 // How far the stripe turns about the wire at a joint, beyond what the bend there accounts for.

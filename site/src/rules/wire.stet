@@ -11,7 +11,7 @@ const joint_mass = 0.035
 const spin_inertia = 0.0002
 
 // The skin catches the air, so the tent falls slowly and soon stops swinging.
-const gravity = 3.0
+const gravity = 2.5
 const air_drag = 1.8
 const spin_drag = 30.0
 

@@ -45,13 +45,13 @@ test "the wire resists twisting" {
   ])
 
   // Nearly all of the torque goes through the one joint between them, which gives T L / GJ.
-  expect spring.twist(wire.frames[0], wire.frames[1]).is_near(-0.2 * 0.1177 / 2.0, 0.001)
+  expect spring.twist(wire.frames[0], wire.frames[1]).is_near(-0.2 * 0.1177 / 3.5, 0.0005)
 }
 
 test "a joint's torque is the slope of its energy" {
   before = Frame { tangent: vector(1.0, 0.0, 0.0), stripe: up }
-  bent = vector(0.8, 0.0, 0.6)
-  after = Frame { tangent: bent, stripe: turned(up, bent, 0.3) }
+  bent = vector(0.8, 0.36, 0.48)
+  after = Frame { tangent: bent, stripe: turned(vector(0.0, 0.8, -0.6), bent, 0.3) }
   axis = each(vector(1.0, 0.0, 0.0), up, vector(0.0, 0.0, 1.0))
   nudged = Frame { tangent: turned(before.tangent, axis, 1e-6), stripe: turned(up, axis, 1e-6) }
   drop = spring.joint_energy(before, after) - spring.joint_energy(nudged, after)

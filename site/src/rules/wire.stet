@@ -19,7 +19,7 @@ const spin_drag = 30.0
 const ripple_drag = 120.0
 
 // What something outside does to one segment.
-pub data Push { spot: Spot, force: Vector, torque: Vector }
+pub data Push { spot: Spot, force: Vector, torque: Vector = zero }
 
 pub type Wire {
   pub readonly hoop: Hoop,

@@ -8,8 +8,8 @@ fn Wire.diameter(self, spot: Spot) -> F64 { (@hoop.point(spot) - @hoop.point(spo
 
 fn squeeze(newtons: F64) -> List<Push> {
   [
-    Push { spot: 0, force: vector(-newtons, 0.0, 0.0), torque: zero },
-    Push { spot: 24, force: vector(newtons, 0.0, 0.0), torque: zero },
+    Push { spot: 0, force: vector(-newtons, 0.0, 0.0) },
+    Push { spot: 24, force: vector(newtons, 0.0, 0.0) },
   ]
 }
 
@@ -22,7 +22,7 @@ test "the open hoop lies still" {
 
 // These carry the hoop's weight, so that the ground's friction plays no part.
 fn floating() -> List<Push> {
-  List.filled_by(48, spot => Push { spot, force: up * (gravity * joint_mass), torque: zero })
+  List.filled_by(48, spot => Push { spot, force: up * (gravity * joint_mass) })
 }
 
 // A thin ring that's squeezed by a small force F gets narrower by 0.149 F R³ / EI.

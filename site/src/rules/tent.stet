@@ -1,0 +1,107 @@
+// The wire, together with everything that holds it.
+import ./clamp { Pose }
+import ./clamps { Clamps, Color }
+import ./hoop { Spot, open_radius, segment_count, wire_radius }
+import ./vector { Vector, across, limited, up }
+import ./wire { Push, Wire }
+
+// Clamps lift the tent to this height, where it has room to buckle.
+const working_height = 0.6
+
+// Nothing can be held higher than this, or further from the middle of the pitch.
+pub const highest_reach = 1.5
+const furthest_reach = 3.2
+
+const hand_stiffness = 300.0
+const hand_damping = 10.0
+const hand_strength = 45.0
+
+// A bare hand pulls one point along, and lets it swivel.
+pub data Hand { spot: Spot, goal: Vector }
+
+pub type Tent { pub readonly wire: Wire, pub readonly clamps: Clamps, pub readonly hand: Hand? }
+
+pub fn Tent.new() -> Tent { Tent { wire: Wire.open(), clamps: Clamps(), hand: none } }
+
+pub fn Tent.clamp(edit self, spot: Spot) -> Color? {
+  color = try @clamps.attach(@wire, spot)
+  if @clamps.on_wire.size == 2 { @lift_off_ground() }
+  color
+}
+
+fn Tent.lift_off_ground(edit self) {
+  var highest = 0.0
+  for _, clamp in @clamps.on_wire { highest = max(highest, clamp.goal.position.y) }
+  @carry(up * max(0.0, working_height - highest))
+}
+
+pub fn Tent.release(edit self, color: Color) {
+  claim clamps.released_only(color, old @clamps, @clamps)
+  claim identical(@wire, old @wire) and identical(@hand, old @hand)
+
+  @clamps.release(color)
+}
+
+pub fn Tent.aim(edit self, color: Color, goal: Pose) {
+  @clamps.aim(color, Pose { ..goal, position: within_reach(goal.position) })
+}
+
+// Moves all the clamps together.
+pub fn Tent.carry(edit self, offset: Vector) {
+  for color in Color.all {
+    goal = @clamps.on_wire.get(color)?.goal else continue
+    @aim(color, Pose { ..goal, position: goal.position + offset })
+  }
+}
+
+pub fn Tent.pull(edit self, spot: Spot, goal: Vector) {
+  @hand = Hand { spot, goal: within_reach(goal) }
+}
+
+pub fn Tent.let_go(edit self) { @hand = none }
+
+fn within_reach(point: Vector) -> Vector {
+  limited(across(point, up), furthest_reach) + up * point.y.clamp(wire_radius, highest_reach)
+}
+
+// Returns the clamps that slipped off.
+pub fn Tent.advance(edit self, steps: Int) -> List<Color> {
+  var slipped = List<Color>()
+  for _ in 0..steps {
+    var pushes = @clamps.step(@wire, @wire.stored_energy())
+    if @hand is some(hand) {
+      pushes.push(hand.push(@wire))
+    } else if @clamps.on_wire.size < 2 {
+      pushes += unfurling(@wire)
+    }
+
+    @wire.step(pushes)
+    if @clamps.drop_slipped() is some(color) { slipped.push(color) }
+  }
+
+  slipped
+}
+
+fn Hand.push(self, wire: Wire) -> Push {
+  pull = limited((@goal - wire.hoop.point(@spot)) * hand_stiffness, hand_strength)
+  Push { spot: @spot, force: pull - wire.velocity(@spot) * hand_damping }
+}
+
+// Coils can rest on each other just so, and stay shut. So once they're let go, the bunched skin
+// pushes apart points that are a third of the way round from each other. And the pitch is a shallow
+// dish, which a tent that has leapt away slides back into.
+fn unfurling(wire: Wire) -> List<Push> {
+  third = segment_count / 3
+  stray = across(wire.hoop.center(), up)
+  homeward = limited(limited(stray, 0.1) - stray, 0.5) * 0.2
+  List.filled_by(segment_count, spot => {
+    here = wire.hoop.point(spot)
+    ahead = wire.hoop.point((spot + third) % segment_count)
+    behind = wire.hoop.point((spot + 2 * third) % segment_count)
+    Push { spot, force: puff(here - ahead) + puff(here - behind) + homeward }
+  })
+}
+
+fn puff(gap: Vector) -> Vector {
+  gap.normalize_or_zero() * max(0.0, open_radius - gap.length())
+}

@@ -1,0 +1,114 @@
+import math { tau }
+import random
+
+import ./hoop { share_a_joint }
+import ./segment { closest_shares }
+import ./spring { segment_length }
+import ./vector { vector }
+
+pub fn wait(edit tent: Tent, seconds: F64) -> ignorable List<Color> {
+  tent.advance((seconds * 1440.0).to_int_clamped())
+}
+
+// The red clamp stays at x = -0.9. The blue one comes in from the far side, and then turns.
+pub fn folded(gap: F64, twist: F64 = 0.0, roll: F64 = 0.0) -> Tent {
+  var tent = Tent()
+  expect tent.clamp(24) == :red and tent.clamp(0) == :blue
+  position = vector(gap - 0.9, 0.6, 0.0)
+  tent.aim(:blue, Pose { position })
+  wait(edit tent, 1.0)
+  tent.aim(:blue, Pose { position, twist: twist * tau, roll: roll * tau })
+  expect wait(edit tent, 4.0) == []
+  tent
+}
+
+pub fn coiled() -> Tent { folded(0.66, twist: 1.0) }
+
+test "a point takes one clamp, and there are four" {
+  var tent = Tent()
+  expect [3, 3, 9, 20, 30, 40].map(spot => tent.clamp(spot))
+    == [some(:red), none, some(:blue), some(:violet), some(:white), none]
+  tent.release(:blue)
+  expect tent.clamp(40) == :blue
+}
+
+test "a released point springs away, and the other clamp's point stays put" {
+  var tent = folded(0.5)
+  (red, blue) = (tent.wire.hoop.point(24), tent.wire.hoop.point(0))
+  tent.release(:blue)
+  expect wait(edit tent, 2.0) == []
+  expect (tent.wire.hoop.point(24) - red).length() < 0.01
+  expect (tent.wire.hoop.point(0) - blue).length() > 1.0
+}
+
+test "coils leap open within half a second, and end as the flat hoop" {
+  var tent = coiled()
+  expect tent.wire.stored_energy() > 50.0
+  tent.release(:red)
+  tent.release(:blue)
+  wait(edit tent, 0.5)
+  expect tent.wire.stored_energy() < 25.0
+  wait(edit tent, 4.0)
+  expect tent.wire.stored_energy() < 0.2
+}
+
+test "coils can be carried gently, but a jerk shakes them loose" {
+  var tent = coiled()
+  for _ in 0..10 {
+    tent.carry(vector(0.08, 0.0, 0.0))
+    expect wait(edit tent, 0.1) == []
+  }
+
+  tent.carry(vector(2.0, 0.0, 0.0))
+  expect wait(edit tent, 1.0) != []
+}
+
+test "a clamp that's pulled further than the wire reaches slips off" {
+  var tent = folded(1.8)
+  tent.aim(:blue, Pose { position: vector(3.0, 0.6, 0.0) })
+  expect wait(edit tent, 2.0) != []
+}
+
+test "a hand drags the tent, which slides back to its pitch afterward" {
+  var tent = Tent()
+  tent.pull(0, vector(2.5, 0.3, 0.0))
+  wait(edit tent, 2.0)
+  expect (tent.wire.hoop.point(0) - vector(2.5, 0.3, 0.0)).length() < 0.05
+  tent.let_go()
+  wait(edit tent, 4.0)
+  expect tent.wire.hoop.center().length() < 0.4
+}
+
+fn wrench(edit tent: Tent, edit dice: random.Rng) {
+  color = tent.clamp(dice.below(segment_count)) else :red
+  position = vector(dice.float() - 0.5, dice.float(), dice.float() - 0.5) * 1.4
+  (roll, twist) = ((dice.float() - 0.5) * 3.0 * tau, (dice.float() - 0.5) * 3.0 * tau)
+  tent.aim(color, Pose { position, roll, twist })
+}
+
+fn expect_sound(tent: Tent) {
+  for spot in 0..segment_count {
+    a = tent.wire.hoop.segment(spot)
+    expect a.span().length().is_near(segment_length, 0.1 * segment_length)
+    for other in 0..spot {
+      b = tent.wire.hoop.segment(other)
+      (along_a, along_b) = closest_shares(a, b)
+      expect share_a_joint(spot, other) or (a.at(along_a) - b.at(along_b)).length() > 0.01
+    }
+  }
+}
+
+// A run takes seconds, which is too long for thousands of generated inputs.
+test "however it's wrenched, the wire keeps its length, and opens when it's let go" {
+  set_time_limit(5m)
+  var tent = Tent(), dice = random.new(each(0..12))
+  for _ in 0..5 {
+    wrench(edit tent, edit dice)
+    wait(edit tent, 1.5)
+    expect_sound(tent)
+  }
+
+  for color in Color.all { tent.release(color) }
+  wait(edit tent, 4.0)
+  expect tent.wire.stored_energy() < 1.0
+}

@@ -1,0 +1,90 @@
+// One fight to get a tent into a bag.
+import ./bag { Bag }
+import ./clamp { Pose }
+import ./clamps { Color }
+import ./hoop { Spot }
+import ./measure { Extent, is_inside, measure }
+import ./tent { Tent }
+import ./vector { Vector, across, up, zero }
+import ./wire { step_seconds }
+
+// All that a player can do.
+pub type Move =
+  | clamp(Spot)
+  | aim(Color, Pose)
+  | release(Color)
+  | carry(offset: Vector)
+  | pull(Spot, Vector)
+  | let_go
+
+pub type Bout {
+  pub readonly tent: Tent,
+  pub readonly bag: Bag,
+  pub readonly extent: Extent,
+  pub readonly is_packed: Bool = false,
+  // The clock starts with the first clamp.
+  pub readonly seconds: F64 = 0.0,
+}
+  claim @extent == measure(@tent.wire.hoop)
+  // A packed tent's measurements fit the bag, and no part of it sticks out.
+  claim if @is_packed {
+    @extent.width <= @bag.width and @extent.thickness <= @bag.thickness
+  }
+  claim if @is_packed {
+    is_inside(@tent.wire.hoop, Extent { width: @bag.width, thickness: @bag.thickness })
+  }
+
+pub fn Bout.new(chosen: Bag) -> Bout {
+  tent = Tent()
+  Bout { extent: measure(tent.wire.hoop), tent, bag: chosen }
+}
+
+pub fn Bout.play(edit self, move: Move) {
+  // No move touches the wire itself. It only answers to forces, as time passes.
+  claim identical(@tent.wire, old @tent.wire)
+  claim if move is :release(color) and not @is_packed {
+    clamps.released_only(color, old @tent.clamps, @tent.clamps)
+  }
+
+  if @is_packed { return }
+  match move {
+    :clamp(spot) => _ = @tent.clamp(spot)
+    :aim(color, goal) => @tent.aim(color, goal)
+    :release(color) => @tent.release(color)
+    :carry(offset) => @tent.carry(@stopping_at_bag(offset))
+    :pull(spot, goal) => @tent.pull(spot, goal)
+    :let_go => @tent.let_go()
+  }
+}
+
+// Returns the clamps that slipped off.
+pub fn Bout.advance(edit self, steps: Int) -> List<Color> {
+  claim if old @is_packed { identical(self, old self) }
+  claim if not old @is_packed {
+    @is_packed
+      == (@is_at_bag() and @extent.width <= @bag.width and @extent.thickness <= @bag.thickness)
+  }
+
+  if @is_packed { return [] }
+  if @seconds > 0.0 or @tent.clamps.on_wire.size > 0 { @seconds += F64(steps) * step_seconds }
+  slipped = @tent.advance(steps)
+  @extent = measure(@tent.wire.hoop)
+  @is_packed = @is_at_bag() and @bag.accepts(@extent)
+  slipped
+}
+
+pub fn Bout.is_at_bag(self) -> Bool {
+  across(@tent.wire.hoop.center() - bag.position, up).length() <= @rim_distance() + 0.1
+}
+
+// How far apart the tent's center and the bag's are, when their rims are about touching.
+fn Bout.rim_distance(self) -> F64 { @bag.radius() + min(F64(@extent.width) / 200.0, 0.8) }
+
+// The tent can be carried up to the bag, but not through it.
+fn Bout.stopping_at_bag(self, offset: Vector) -> Vector {
+  var still_to_go = zero
+  for _, clamp in @tent.clamps.on_wire { still_to_go = clamp.goal.position - clamp.pose.position }
+  from_bag = across(@tent.wire.hoop.center() + still_to_go - bag.position, up)
+  away = from_bag.normalize_or_zero()
+  offset + away * max(0.0, @rim_distance() - (from_bag + offset).dot(away))
+}

@@ -1,0 +1,57 @@
+import math { tau }
+
+import ./vector { vector }
+
+fn coiled_for(chosen: Bag, gap: F64) -> Bout {
+  var bout = Bout(chosen)
+  bout.play(:clamp(24))
+  bout.play(:clamp(0))
+  for twist in [0.0, tau] {
+    bout.play(:aim(:blue, Pose { position: vector(gap - 0.9, 0.6, 0.0), twist }))
+    expect bout.advance(4000) == []
+  }
+
+  bout
+}
+
+fn ease_to_bag(edit bout: Bout) {
+  for _ in 0..40 {
+    bout.play(:carry(vector(0.08, 0.0, 0.0)))
+    expect bout.advance(144) == []
+  }
+}
+
+test "a bag takes a tent of exactly its size, and not a centimeter more either way" {
+  expect Bag.original.accepts(Extent { width: 73, thickness: 22 })
+  expect not Bag.original.accepts(Extent { width: 74, thickness: 22 })
+  expect not Bag.original.accepts(Extent { width: 73, thickness: 23 })
+}
+
+test "tight coils are packed once they reach the bag, and then stay packed" {
+  var bout = coiled_for(:original, 0.66)
+  expect Bag.original.accepts(bout.extent) and not bout.is_packed
+  ease_to_bag(edit bout)
+  expect bout.is_packed
+
+  packed = copy bout
+  bout.play(:release(:red))
+  expect bout.advance(100) == [] and bout == packed
+}
+
+test "loose coils go in the holdall, but stop at the rim of the smallest bag" {
+  chosen = each(Bag.holdall, Bag.original)
+  var bout = coiled_for(chosen, 0.8)
+  ease_to_bag(edit bout)
+  expect bout.is_at_bag() and bout.is_packed == (chosen == :holdall)
+  expect across(bout.tent.wire.hoop.center() - bag.position, up).length() > 0.7
+}
+
+test "the clock starts with the first clamp, and runs on without it" {
+  var bout = Bout(:hamper)
+  _ = bout.advance(144)
+  bout.play(:clamp(0))
+  _ = bout.advance(144)
+  bout.play(:release(:red))
+  _ = bout.advance(144)
+  expect bout.seconds.is_near(0.2, 1e-9)
+}

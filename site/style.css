@@ -34,6 +34,7 @@ main {
 h1 {
   inset: 1rem auto auto 1.4rem;
   font-size: clamp(1.2rem, 3vw, 2.2rem);
+  margin: 0;
   font-weight: 800;
   pointer-events: none;
 }

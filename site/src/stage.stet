@@ -4,6 +4,7 @@ import browser
 import ./picture/brush { Brush }
 import ./picture/camera { Camera }
 import ./picture/campsite { paint_campsite }
+import ./picture/tent_art { paint_shadow, paint_tent }
 import ./session
 import ./viewpoint
 
@@ -38,5 +39,8 @@ fn animate(canvas: HTMLCanvasElement) {
 fn tick(seconds: F64) { session.tick(seconds) }
 
 fn paint(brush: Brush) {
-  brush.outline(session.bout.tent.wire.hoop.joints, "#17394a", 0.03)
+  wire = session.bout.tent.wire
+  web = session.skin.web(wire.hoop)
+  paint_shadow(brush, web)
+  paint_tent(brush, web, wire)
 }

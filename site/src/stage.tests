@@ -5,9 +5,11 @@ import ./rules/vector { vector }
 
 with test_tabs
 
-test "the wire is drawn where the hoop lies" {
+test "the wire and its skin are drawn where the hoop lies" {
   tab = open_page()
   wire = color_of(tab, vector(0.06, 0.008, 0.9))
   expect wire.a == 255 and wire.r < 70
+  crown = color_of(tab, vector(0.1, 0.62, 0.0))
+  expect crown.a > 200 and crown.r > 200 and crown.b > 160
   expect color_of(tab, vector(0.0, 0.0, 1.1)).a == 0
 }

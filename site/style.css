@@ -30,6 +30,8 @@ main {
 
 .stage > * { position: absolute }
 .stage canvas { inset: 0; width: 100%; height: 100%; touch-action: none }
+.can-grab { cursor: grab }
+.grabbing { cursor: grabbing }
 
 h1 {
   inset: 1rem auto auto 1.4rem;

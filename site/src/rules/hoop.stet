@@ -13,6 +13,8 @@ pub const wire_radius = 0.015
 // to the first, so the loop has no ends that could come apart.
 pub type Spot = Int where 0 <= it < segment_count
 
+pub const spots: List<Spot> = List.filled_by(segment_count, spot => spot)
+
 pub fn next(spot: Spot) -> Spot {
   if spot == segment_count - 1 { 0 } else { spot + 1 }
 }

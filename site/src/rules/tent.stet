@@ -1,7 +1,7 @@
 // The wire, together with everything that holds it.
 import ./clamp { Pose }
 import ./clamps { Clamps, Color }
-import ./hoop { Spot, open_radius, segment_count, wire_radius }
+import ./hoop { Spot, open_radius, segment_count, spots, wire_radius }
 import ./vector { Vector, across, limited, up }
 import ./wire { Push, Wire }
 
@@ -30,10 +30,27 @@ pub fn Tent.clamp(edit self, spot: Spot) -> Color? {
 }
 
 fn Tent.lift_off_ground(edit self) {
-  var highest = 0.0
-  for _, clamp in @clamps.on_wire { highest = max(highest, clamp.goal.position.y) }
-  @carry(up * max(0.0, working_height - highest))
+  for color in Color.all {
+    goal = @clamps.on_wire.get(color)?.goal else continue
+    lift = up * max(0.0, working_height - goal.position.y)
+    @aim(color, Pose { ..goal, position: goal.position + lift })
+  }
 }
+
+// A good place for another clamp: the side away from the bag, and then as far as can be from the
+// others.
+pub fn Tent.suggested_spot(self) -> Spot {
+  taken = @clamps.on_wire.values().map(clamp => clamp.spot)
+  if taken.is_empty() { return spots.min_by(spot => @wire.hoop.point(spot).x) else 0 }
+  spots.max_by(spot => taken.map(other => spots_between(spot, other)).min() else 0) else 0
+}
+
+// Only the first two clamps have their places marked, since two are enough to fold it.
+pub fn Tent.marked_spot(self) -> Spot? {
+  if @clamps.on_wire.size < 2 { @suggested_spot() } else { none }
+}
+
+fn spots_between(a: Spot, b: Spot) -> Int { min((a - b).abs(), segment_count - (a - b).abs()) }
 
 pub fn Tent.release(edit self, color: Color) {
   claim clamps.released_only(color, old @clamps, @clamps)

@@ -32,6 +32,16 @@ test "a point takes one clamp, and there are four" {
   expect tent.clamp(40) == :blue
 }
 
+test "the suggested spots are opposite each other, and then in between" {
+  var tent = Tent()
+  for spot in [24, 0] {
+    expect tent.marked_spot() == spot
+    _ = tent.clamp(spot)
+  }
+
+  expect tent.marked_spot() is none and tent.suggested_spot() % 24 == 12
+}
+
 test "a released point springs away, and the other clamp's point stays put" {
   var tent = folded(0.5)
   (red, blue) = (tent.wire.hoop.point(24), tent.wire.hoop.point(0))

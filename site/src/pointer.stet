@@ -1,0 +1,136 @@
+// Turns presses and drags on the canvas into moves.
+import extra/gestures
+
+import ./picture/picking { Target, target_at }
+import ./rules/hoop { Spot, spots }
+import ./rules/vector { Vector, up }
+import ./session
+import ./viewpoint
+
+// A press that strays fewer pixels than this is a tap.
+const tap_slop = 5.0
+
+// A pointer that's down on the tent. Others are ignored until it lifts.
+data Grab { id: Int, target: Target, x: F64, y: F64, clamp_count: Int, is_drag: Bool = false }
+
+var grab: Grab? = none
+var taps = gestures.Taps.new()
+
+// Pointers that are down on the grass turn the camera.
+var lookers = gestures.Pointers.new()
+
+// Where the mouse rests, while no button is down.
+var resting: (F64, F64)? = none
+
+pub live hovered: Target? = if @resting is some((x, y)) { find(x, y) } else { none }
+pub live is_grabbing = @grab is not none
+
+fn find(x: F64, y: F64) -> Target? {
+  if session.bout.is_packed { return none }
+  tent = session.bout.tent
+  target_at(tent, session.skin.web(tent.wire.hoop), viewpoint.camera, x, y)
+}
+
+pub fn press(event: PointerEvent) {
+  if event.button != 0 or @grab is not none { return }
+  @resting = none
+  if @lookers.count() == 0 and find(event.x, event.y) is some(target) {
+    @grab = Grab { id: event.id, target, x: event.x, y: event.y, clamp_count: session.clamp_count }
+    if target is :clamp(color) { session.select(color) }
+  } else {
+    @lookers.press(event)
+  }
+}
+
+pub fn move(event: PointerEvent) {
+  if @grab is some(grab) {
+    if grab.id != event.id { return }
+    if grab.is_drag or (event.x - grab.x).hypot(event.y - grab.y) >= tap_slop {
+      drag(grab, event)
+      @grab = Grab { ..grab, x: event.x, y: event.y, is_drag: true }
+    }
+  } else if @lookers.move(event) is some(motion) {
+    viewpoint.turn(motion.dx, motion.dy, motion.scale)
+  } else if not event.touch and @lookers.count() == 0 {
+    @resting = (event.x, event.y)
+  }
+}
+
+fn drag(grab: Grab, event: PointerEvent) {
+  tent = session.bout.tent
+  match grab.target {
+    :clamp(color) => {
+      clamp = tent.clamps.on_wire.get(color) else return
+      session.nudge(color, offset: travel(grab, event, clamp.goal.position))
+    }
+    :wire(spot) => pull(spot, grab, event)
+    :skin if grab.clamp_count == 0 => pull(tent.hand?.spot else front_spot(), grab, event)
+
+    // A tent that has burst out of a clamp is out of the player's hands too.
+    :skin => if session.clamp_count == grab.clamp_count {
+      session.play(:carry(travel(grab, event, tent.wire.hoop.center())))
+    }
+  }
+}
+
+fn pull(spot: Spot, grab: Grab, event: PointerEvent) {
+  from = session.bout.tent.hand?.goal else session.bout.tent.wire.hoop.point(spot)
+  session.play(:pull(spot, from + travel(grab, event, from)))
+}
+
+fn front_spot() -> Spot {
+  (hoop, camera) = (session.bout.tent.wire.hoop, viewpoint.camera)
+  spots.min_by(spot => camera.project(hoop.point(spot)).depth) else 0
+}
+
+// How far a point has to move to keep up with the pointer: level, or with Shift, up and down.
+fn travel(grab: Grab, event: PointerEvent, point: Vector) -> Vector {
+  camera = viewpoint.camera
+  if event.shift {
+    return up * ((grab.y - event.y) / camera.project(point).scale)
+  }
+
+  camera.point_under(event.x, event.y, point.y) - camera.point_under(grab.x, grab.y, point.y)
+}
+
+pub fn lift(event: PointerEvent) {
+  if @grab is some(grab) and grab.id == event.id and not grab.is_drag {
+    if grab.target is :wire(spot) { session.play(:clamp(spot)) }
+    if grab.target is :clamp(color) and @taps.is_double(event) { session.play(:release(color)) }
+  }
+
+  cancel(event)
+}
+
+pub fn cancel(event: PointerEvent) {
+  @lookers.cancel(event)
+  if @grab?.id == event.id { drop() }
+}
+
+pub fn leave() { @resting = none }
+
+fn drop() {
+  @grab = none
+  if session.bout.tent.hand is not none { session.play(:let_go) }
+}
+
+// A button that's let go while another window has the focus is never reported.
+task drop_on_blur {
+  loop {
+    await Window.wait_for(["blur"])
+    @lookers = gestures.Pointers.new()
+    drop()
+  }
+}
+
+// The wheel twists the selected clamp, or with Shift rolls it. With Ctrl or by a pinch, it zooms.
+pub fn scroll(event: PointerEvent) {
+  if event.ctrl {
+    event.prevent_default()
+    viewpoint.turn(0.0, 0.0, gestures.wheel(event).scale)
+  } else if session.selected is some(color) {
+    event.prevent_default()
+    angle = ((event.dx + event.dy) * 0.15).to_radians()
+    if event.shift { session.nudge(color, roll: angle) } else { session.nudge(color, twist: angle) }
+  }
+}

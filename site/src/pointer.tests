@@ -1,0 +1,57 @@
+import test_tabs { css, wait }
+
+import ./picture/camera { Camera, Orbit }
+import ./player {
+  blue_place, clamp_both_sides, click_at, color_of, hold_and_move, open_page, pixel_of, red_place,
+  shows_blue_clamp, shows_red_clamp,
+}
+import ./rules/vector { vector }
+
+with test_tabs
+
+test "two clicks clamp the tent and lift it, and a drag moves just one clamp" {
+  tab = open_page()
+  clamp_both_sides(tab)
+  expect shows_red_clamp(tab, red_place) and shows_blue_clamp(tab, blue_place)
+  hold_and_move(tab, blue_place, vector(0.2, 0.6, 0.3), 3)
+  tab.pointer_up()
+  wait(500ms)
+  expect shows_red_clamp(tab, red_place) and shows_blue_clamp(tab, vector(0.2, 0.6, 0.3))
+}
+
+test "a double click releases that clamp alone" {
+  tab = open_page()
+  clamp_both_sides(tab)
+  click_at(tab, red_place)
+  wait(1s)
+  expect shows_red_clamp(tab, red_place)
+  for _ in 0..2 { click_at(tab, red_place) }
+  wait(200ms)
+  expect not shows_red_clamp(tab, red_place) and shows_blue_clamp(tab, blue_place)
+}
+
+test "a finger pulls the bare wire, which springs back if the touch is canceled" {
+  tab = open_page()
+  click_at(tab, vector(-0.9, 0.0, 0.0))
+  near_rim = vector(0.8, 0.0, 0.2)
+  (from, to) = (pixel_of(tab, vector(0.9, 0.0, 0.0)), pixel_of(tab, vector(0.0, 0.0, 0.0)))
+  tab.finger_down(css("#scene"), from.x, from.y)
+  tab.finger_move(css("#scene"), to.x, to.y)
+  wait(1s)
+  expect color_of(tab, near_rim).a == 0
+  tab.cancel_touch()
+  wait(2s)
+  expect color_of(tab, near_rim).a > 200 and not shows_blue_clamp(tab, blue_place)
+}
+
+test "a drag on the grass turns the view" {
+  tab = open_page()
+  clamp_both_sides(tab)
+  tab.point_at(css("#scene"), 100.0, 300.0)
+  tab.pointer_down()
+  tab.point_at(css("#scene"), 350.0, 300.0)
+  wait(200ms)
+  pixel = Camera(Orbit { yaw: -1.5 }, 764.0, 760.0).project(red_place)
+  expect tab.color_at(css("#scene"), pixel.x, pixel.y).r == 224
+  expect not shows_red_clamp(tab, red_place)
+}

@@ -1,3 +1,4 @@
+import ./clamp_panel { ClampPanel }
 import ./stage { Stage }
 
 view Page() {
@@ -6,6 +7,8 @@ view Page() {
       <Stage/>
       <h1>"The Pop-Up Tent"</h1>
     </section>
-    <aside></aside>
+    <aside>
+      <ClampPanel/>
+    </aside>
   </main>
 }

@@ -18,6 +18,7 @@ pub live colors_in_use = if @bout.is_packed {
 }
 
 pub live clamp_count = @colors_in_use.size
+pub live can_add_clamp = @clamp_count < Color.all.size and not @bout.is_packed
 
 // The clamp that the wheel, the keys and the sliders work on.
 pub live selected = if @colors_in_use.has(@last_touched) {
@@ -35,6 +36,12 @@ pub fn play(move: Move) {
       if clamp.spot == spot { select(color) }
     }
   }
+}
+
+pub fn add_clamp() { play(:clamp(@bout.tent.suggested_spot())) }
+
+pub fn release_all() {
+  for color in Color.all { play(:release(color)) }
 }
 
 pub fn nudge(color: Color, offset: Vector = zero, roll: F64 = 0.0, twist: F64 = 0.0) {

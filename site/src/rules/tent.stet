@@ -1,4 +1,6 @@
 // The wire, together with everything that holds it.
+import math { tau }
+
 import ./clamp { Pose }
 import ./clamps { Clamps, Color }
 import ./hoop { Spot, open_radius, segment_count, spots, wire_radius }
@@ -11,6 +13,9 @@ const working_height = 0.6
 // Nothing can be held higher than this, or further from the middle of the pitch.
 pub const highest_reach = 1.5
 const furthest_reach = 3.2
+
+// A clamp rolls or twists this far each way, in radians.
+pub const most_turn = 1.25 * tau
 
 const hand_stiffness = 300.0
 const hand_damping = 10.0
@@ -60,7 +65,7 @@ pub fn Tent.release(edit self, color: Color) {
 }
 
 pub fn Tent.aim(edit self, color: Color, goal: Pose) {
-  @clamps.aim(color, Pose { ..goal, position: within_reach(goal.position) })
+  @clamps.aim(color, Pose { position: within_reach(goal.position), roll: goal.roll.clamp(-most_turn, most_turn), twist: goal.twist.clamp(-most_turn, most_turn) })
 }
 
 // Moves all the clamps together.

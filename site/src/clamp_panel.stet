@@ -1,0 +1,96 @@
+// The clamps that are on the wire, and the sliders that work the selected one.
+import icons { Icon }
+
+import ./picture/clamp_art { paint_of }
+import ./rules/clamp { Pose }
+import ./rules/clamps { Color }
+import ./rules/tent { highest_reach, most_turn }
+import ./rules/vector { vector }
+import ./session
+
+pub view ClampPanel() {
+  <section class="clamps" tabindex="-1">
+    <header>
+      <h2>"Clamps"</h2>
+      <button class="small" disabled={not session.can_add_clamp} on.click={session.add_clamp()}>
+        "Add a clamp"
+      </button>
+      <button class="small" disabled={session.clamp_count == 0} on.click={session.release_all()}>
+        "Release all"
+      </button>
+    </header>
+    if session.selected is some(selected) {
+      <div class="clamp-chips">
+        for color in session.colors_in_use key color.name { <Chip color={color}/> }
+      </div>
+      <Sliders color={selected}/>
+    } else {
+      <p class="muted">
+        "There are none on the wire. Each one can be dragged, twisted and rolled."
+      </p>
+    }
+  </section>
+}
+
+view Chip(color: Color) {
+  <span class="clamp-chip">
+    <button class="plain" aria-pressed={session.selected == color} on.click={session.select(color)}>
+      <i style.background-color={paint_of(color)}></i>
+      {color.name}
+    </button>
+    <button
+      class="plain"
+      aria-label="Release {color.name}"
+      on.click={session.play(:release(color))}
+    >
+      <Icon name={icons.x}/>
+    </button>
+  </span>
+}
+
+view Sliders(color: Color) {
+  live found = session.bout.tent.clamps.on_wire.get(color)?.goal
+
+  fn aim(pose: Pose) { session.play(:aim(color, pose)) }
+
+  goal = @found else return
+
+  <TurnSlider label="Twist" angle={goal.twist} on.turn={aim(Pose { ..goal, twist: value })}/>
+  <TurnSlider label="Roll" angle={goal.roll} on.turn={aim(Pose { ..goal, roll: value })}/>
+
+  height = (goal.position.y * 100.0).round()
+
+  <label class="slider">
+    <span>"Height"</span>
+    <input
+      type="range"
+      aria-label="Height"
+      min="2"
+      max={highest_reach * 100.0}
+      value={height}
+      on.input={aim(Pose {
+        ..goal,
+        position: vector(goal.position.x, value / 100.0, goal.position.z),
+      })}
+    />
+    <b>"{height.to_int_clamped()} cm"</b>
+  </label>
+}
+
+view TurnSlider(label: Str, angle: F64, on.turn: F64) {
+  (degrees, most) = (angle.to_degrees().round(), most_turn.to_degrees().round())
+
+  <label class="slider">
+    <span>{label}</span>
+    <input
+      type="range"
+      aria-label={label}
+      min={-most}
+      max={most}
+      step="5"
+      value={degrees}
+      on.input={on.turn(value.to_radians())}
+    />
+    <b>"{degrees.to_int_clamped()}°"</b>
+  </label>
+}

@@ -1,0 +1,45 @@
+import test_tabs { css, wait }
+
+import ./player {
+  blue_place, clamp_both_sides, open_page, red_place, shows_blue_clamp, shows_red_clamp,
+}
+
+with test_tabs
+
+test "clamps are added until they run out, and released one at a time or all together" {
+  tab = open_page()
+  expect tab.is_disabled("Release all")
+  for _ in 0..4 { tab.click("Add a clamp") }
+  expect tab.is_disabled("Add a clamp")
+  tab.click("Release blue")
+  expect tab.texts(css(".clamp-chip [aria-pressed]")) == ["red", "violet", "white"]
+  tab.click("Release white")
+  expect tab.texts(css(".clamp-chip [aria-pressed=true]")) == ["violet"]
+  tab.click("Release all")
+  expect tab.count(css(".clamp-chip")) == 0
+}
+
+test "the sliders work the selected clamp, and no other" {
+  tab = open_page()
+  clamp_both_sides(tab)
+  tab.type("Roll", "90")
+  tab.type("Height", "80")
+  wait(1s)
+  expect tab.texts(css(".slider b")) == ["0°", "90°", "80 cm"]
+
+  // The handle pointed outward, and a quarter roll has stood it up.
+  expect shows_blue_clamp(tab, vector(0.9, 0.96, 0.0)) and not shows_blue_clamp(tab, blue_place)
+  expect shows_red_clamp(tab, red_place)
+  tab.click("red")
+  tab.type("Twist", "-45")
+  expect tab.texts(css(".slider b")) == ["-45°", "0°", "60 cm"]
+}
+
+test "the wheel twists the selected clamp, as far as its stop" {
+  tab = open_page()
+  clamp_both_sides(tab)
+  tab.scroll_by(css("#scene"), 0.0, 200.0)
+  expect tab.value("Twist") == "30"
+  tab.scroll_by(css("#scene"), 0.0, 9000.0)
+  expect tab.texts(css(".slider b")) == ["450°", "0°", "60 cm"]
+}

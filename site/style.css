@@ -41,6 +41,51 @@ h1 {
   pointer-events: none;
 }
 
+.gauges, .victory {
+  border-radius: 14px;
+  background: #fffaf0ee;
+  box-shadow: 0 4px 18px #17394a30;
+}
+
+.gauges {
+  inset: 1rem 1rem auto auto;
+  display: grid;
+  gap: 0.6rem;
+  width: 15rem;
+  padding: 0.7rem 0.9rem 0.9rem;
+  pointer-events: none;
+}
+
+.gauge {
+  --tone: var(--bad);
+  display: flex;
+  flex-wrap: wrap;
+  justify-content: space-between;
+  gap: 0.15rem 0;
+  font-variant-numeric: tabular-nums;
+}
+
+.gauge.fits { --tone: var(--good) }
+.gauge > :first-child { display: flex; align-items: center; gap: 0.25rem }
+.gauge b, .gauge svg { color: var(--tone) }
+.bar { position: relative; width: 100%; height: 7px; border-radius: 4px; background: #e4dcc8 }
+.bar div { height: 100%; border-radius: inherit; background: var(--tone) }
+.bar i { position: absolute; top: -3px; width: 2px; height: 13px; background: var(--ink) }
+
+.victory {
+  inset: 48% auto auto 36%;
+  translate: -50% -50%;
+  display: grid;
+  justify-items: center;
+  gap: 0.8rem;
+  width: max-content;
+  max-width: 92%;
+  padding: 1.4rem 1.6rem;
+}
+
+.victory h2 { margin: 0; font-size: 2.2rem; font-weight: 800 }
+.victory p { margin: 0 }
+
 /* The panel */
 
 aside {
@@ -62,6 +107,21 @@ aside h2 {
   letter-spacing: 0.08em;
   text-transform: uppercase;
 }
+
+.bags { display: grid; grid-template-columns: repeat(3, 1fr); gap: 0.4rem }
+
+.bags button {
+  display: grid;
+  justify-content: center;
+  justify-items: center;
+  gap: 0;
+  padding: 0.5rem 0;
+  border: 2px solid #e4dcc8;
+  border-radius: var(--radius);
+  background: white;
+}
+
+.bags [aria-pressed="true"] { border-color: var(--ink); background: #ffeeb8 }
 
 /* This keeps its height when it's empty, so that nothing jumps when a clamp slips. */
 .clamps { min-height: 10.5rem; flex-shrink: 0; align-content: start }

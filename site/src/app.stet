@@ -1,4 +1,7 @@
+import ./bag_panel { BagPanel, Gauges, Victory }
 import ./clamp_panel { ClampPanel }
+import ./picture/bag_art { packing_end }
+import ./session
 import ./stage { Stage }
 
 view Page() {
@@ -6,8 +9,11 @@ view Page() {
     <section class="stage">
       <Stage/>
       <h1>"The Pop-Up Tent"</h1>
+      <div class="gauges"><Gauges/></div>
+      if session.seconds_packed >= packing_end { <Victory/> }
     </section>
     <aside>
+      <BagPanel/>
       <ClampPanel/>
     </aside>
   </main>

@@ -59,3 +59,21 @@ pub fn shows_red_clamp(tab: BrowserTab, point: Vector) -> Bool {
 pub fn shows_blue_clamp(tab: BrowserTab, point: Vector) -> Bool {
   color_of(tab, point) == TestColor { r: 36, g: 104, b: 224, a: 255 }
 }
+
+// Brings the clamps to 66 cm apart, and twists the blue one. The tent ends up round `bundle_place`.
+pub fn fold(tab: BrowserTab, twist: Str) {
+  clamp_both_sides(tab)
+  hold_and_move(tab, blue_place, vector(-0.24, 0.6, 0.0), 5)
+  tab.pointer_up()
+  tab.type("Twist", twist)
+  wait(3500ms)
+}
+
+pub const bundle_place = vector(-0.57, 0.6, 0.0)
+pub const above_bag = vector(2.0, 0.6, -0.2)
+
+pub fn ease_to_bag(tab: BrowserTab) {
+  hold_and_move(tab, bundle_place, above_bag, 26)
+  tab.pointer_up()
+  wait(2s)
+}

@@ -6,12 +6,19 @@ import ./rules/hoop { Spot, spots }
 import ./rules/vector { Vector, up }
 import ./session
 import ./viewpoint
+import ./rules/clamps
 
 // A press that strays fewer pixels than this is a tap.
 const tap_slop = 5.0
 
+// A tent that's no wider than this, in centimeters, is a bundle, which can be carried by its wire.
+const bundle_width = 140
+
+// What a drag does. It's settled at the press, so that it can't change under the player's hand.
+type Effect = move_clamp(clamps.Color) | pull(Spot) | carry(clamp_count: Int)
+
 // A pointer that's down on the tent. Others are ignored until it lifts.
-data Grab { id: Int, target: Target, x: F64, y: F64, clamp_count: Int, is_drag: Bool = false }
+data Grab { id: Int, target: Target, effect: Effect, x: F64, y: F64, is_drag: Bool = false }
 
 var grab: Grab? = none
 var taps = gestures.Taps.new()
@@ -35,10 +42,20 @@ pub fn press(event: PointerEvent) {
   if event.button != 0 or @grab is not none { return }
   @resting = none
   if @lookers.count() == 0 and find(event.x, event.y) is some(target) {
-    @grab = Grab { id: event.id, target, x: event.x, y: event.y, clamp_count: session.clamp_count }
+    @grab = Grab { id: event.id, target, effect: effect_of(target), x: event.x, y: event.y }
     if target is :clamp(color) { session.select(color) }
   } else {
     @lookers.press(event)
+  }
+}
+
+fn effect_of(target: Target) -> Effect {
+  is_bundle = session.clamp_count > 0 and session.bout.extent.width <= bundle_width
+  match target {
+    :clamp(color) => :move_clamp(color)
+    :wire(spot) if not is_bundle => :pull(spot)
+    :skin if session.clamp_count == 0 => :pull(front_spot())
+    else => :carry(session.clamp_count)
   }
 }
 
@@ -58,24 +75,21 @@ pub fn move(event: PointerEvent) {
 
 fn drag(grab: Grab, event: PointerEvent) {
   tent = session.bout.tent
-  match grab.target {
-    :clamp(color) => {
+  match grab.effect {
+    :move_clamp(color) => {
       clamp = tent.clamps.on_wire.get(color) else return
       session.nudge(color, offset: travel(grab, event, clamp.goal.position))
     }
-    :wire(spot) => pull(spot, grab, event)
-    :skin if grab.clamp_count == 0 => pull(tent.hand?.spot else front_spot(), grab, event)
-
-    // A tent that has burst out of a clamp is out of the player's hands too.
-    :skin => if session.clamp_count == grab.clamp_count {
+    :pull(spot) => {
+      from = tent.hand?.goal else tent.wire.hoop.point(spot)
+      session.play(:pull(spot, from + travel(grab, event, from)))
+    }
+    :carry(clamp_count) => {
+      // A tent that has burst out of a clamp is out of the player's hands too.
+      if session.clamp_count < clamp_count { return }
       session.play(:carry(travel(grab, event, tent.wire.hoop.center())))
     }
   }
-}
-
-fn pull(spot: Spot, grab: Grab, event: PointerEvent) {
-  from = session.bout.tent.hand?.goal else session.bout.tent.wire.hoop.point(spot)
-  session.play(:pull(spot, from + travel(grab, event, from)))
 }
 
 fn front_spot() -> Spot {

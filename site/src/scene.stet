@@ -1,19 +1,52 @@
 // Paints one frame of everything that moves.
-import ./picture/brush { Brush }
+import ./picture/bag_art { packing_end, paint_bag_back, paint_bag_front, stowed }
+import ./picture/brush { Brush, circle }
 import ./picture/clamp_art { paint_clamp, paint_hand, paint_mark, paint_post }
 import ./picture/tent_art { paint_shadow, paint_tent }
 import ./pointer
+import ./rules/bag
+import ./rules/bout { Bout }
 import ./rules/tent { Tent }
+import ./rules/vector { Vector, across, up }
 import ./session
 
 // The time is in seconds, and only sets the beat of things that pulse.
 pub fn paint(brush: Brush, time: F64) {
-  tent = session.bout.tent
-  web = session.skin.web(tent.wire.hoop)
+  bout = session.bout
+  web = session.skin.web(bout.tent.wire.hoop)
+  if bout.is_packed {
+    paint_packing(brush, bout, web, session.seconds_packed)
+  } else {
+    paint_ground_marks(brush, bout, web)
+    paint_tent_and_bag(brush, bout, web)
+    paint_grips(brush, bout.tent, time)
+  }
+}
+
+fn paint_packing(brush: Brush, bout: Bout, web: [Vector], seconds: F64) {
+  paint_bag_back(brush, bout.bag)
+  if seconds < packing_end {
+    paint_tent(brush, stowed(web, bout.tent.wire.hoop, bout.bag, seconds), bout.tent.wire)
+  }
+
+  paint_bag_front(brush, bout.bag, seconds)
+}
+
+fn paint_ground_marks(brush: Brush, bout: Bout, web: [Vector]) {
   paint_shadow(brush, web)
-  for _, clamp in tent.clamps.on_wire { paint_post(brush, clamp) }
-  paint_tent(brush, web, tent.wire)
-  paint_grips(brush, tent, time)
+  for _, clamp in bout.tent.clamps.on_wire { paint_post(brush, clamp) }
+  if bout.bag.accepts(bout.extent) {
+    brush.outline(circle(bag.position, bout.bag.radius() + 0.1), "#fffbe0", 0.04)
+  }
+}
+
+fn paint_tent_and_bag(brush: Brush, bout: Bout, web: [Vector]) {
+  from_bag = across(bout.tent.wire.hoop.center() - bag.position, up)
+  is_behind_bag = from_bag.dot(brush.camera.forward) > 0.0
+  if is_behind_bag { paint_tent(brush, web, bout.tent.wire) }
+  paint_bag_back(brush, bout.bag)
+  paint_bag_front(brush, bout.bag, 0.0)
+  if not is_behind_bag { paint_tent(brush, web, bout.tent.wire) }
 }
 
 // These go on top of everything, so that they can always be reached.

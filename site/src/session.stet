@@ -1,5 +1,6 @@
 // The bout that's being fought.
 import ./picture/skin { Skin }
+import ./rules/bag { Bag }
 import ./rules/bout { Bout, Move }
 import ./rules/clamp { Pose }
 import ./rules/clamps { Color }
@@ -9,6 +10,7 @@ import ./rules/wire { step_seconds }
 
 pub var bout = Bout(:hamper)
 pub var skin = Skin(Hoop.open())
+pub var seconds_packed = 0.0
 var last_touched = Color.red
 
 pub live colors_in_use = if @bout.is_packed {
@@ -25,6 +27,15 @@ pub live selected = if @colors_in_use.has(@last_touched) {
   some(@last_touched)
 } else {
   @colors_in_use.last()
+}
+
+pub fn start(bag: Bag) { begin(Bout(bag)) }
+pub fn unzip() { begin(@bout.unzipped()) }
+
+fn begin(take fresh: Bout) {
+  @bout = fresh
+  @skin = Skin(@bout.tent.wire.hoop)
+  @seconds_packed = 0.0
 }
 
 pub fn select(color: Color) { @last_touched = color }
@@ -57,5 +68,6 @@ pub fn nudge(color: Color, offset: Vector = zero, roll: F64 = 0.0, twist: F64 = 
 
 pub fn tick(seconds: F64) {
   _ = @bout.advance((seconds / step_seconds).round().to_int_clamped())
+  if @bout.is_packed { @seconds_packed += seconds }
   @skin.follow(@bout.tent.wire.hoop, seconds)
 }

@@ -11,9 +11,8 @@ pub type Target = clamp(Color) | wire(Spot) | skin
 // In pixels.
 const clamp_reach = 22.0
 
-// In meters. The wire's is short, so that tight coils leave some skin to take hold of.
-const wire_reach = 0.1
-const knot_reach = 0.13
+// In meters.
+const tent_reach = 0.13
 
 pub fn target_at(tent: Tent, web: [Vector], camera: Camera, x: F64, y: F64) -> Target? {
   var nearest: Target? = none, least = clamp_reach
@@ -33,8 +32,8 @@ pub fn target_at(tent: Tent, web: [Vector], camera: Camera, x: F64, y: F64) -> T
   }
 
   closest = try spots.min_by(spot => miss(camera, tent.wire.hoop.point(spot), x, y))
-  if miss(camera, tent.wire.hoop.point(closest), x, y) < wire_reach { return :wire(closest) }
-  if web.any(knot => miss(camera, knot, x, y) < knot_reach) { :skin } else { none }
+  if miss(camera, tent.wire.hoop.point(closest), x, y) < tent_reach { return :wire(closest) }
+  if web.any(knot => miss(camera, knot, x, y) < tent_reach) { :skin } else { none }
 }
 
 // How many meters to the side of a point the pointer is.

@@ -3,9 +3,9 @@ import ./vector { vector }
 
 // Each bag is a drum, whose sizes are in centimeters.
 pub table Bag | title: Str           | width: Int | thickness: Int {
-  hamper      | "Laundry hamper"     | 140        | 105
+  hamper      | "Hamper"     | 140        | 105
   holdall     | "Holdall"            | 95         | 45
-  original    | "The bag it came in" | 73         | 22
+  original    | "Original bag" | 73         | 22
 }
 
 pub const position = vector(2.1, 0.0, -0.2)

@@ -73,8 +73,16 @@ pub fn Bout.advance(edit self, steps: Int) -> List<Color> {
   slipped
 }
 
+// A new bout, which begins with this tent let loose above its bag.
+pub fn Bout.unzipped(self) -> Bout {
+  tent = @tent.let_loose_at(bag.position + up * (@bag.height() + 0.5))
+  Bout { extent: measure(tent.wire.hoop), tent, bag: @bag }
+}
+
+// Only a tent that's clamped can be offered to the bag. A loose one would leap straight out.
 pub fn Bout.is_at_bag(self) -> Bool {
-  across(@tent.wire.hoop.center() - bag.position, up).length() <= @rim_distance() + 0.1
+  @tent.clamps.on_wire.size > 0
+    and across(@tent.wire.hoop.center() - bag.position, up).length() <= @rim_distance() + 0.1
 }
 
 // How far apart the tent's center and the bag's are, when their rims are about touching.

@@ -28,6 +28,13 @@ pub type Tent { pub readonly wire: Wire, pub readonly clamps: Clamps, pub readon
 
 pub fn Tent.new() -> Tent { Tent { wire: Wire.open(), clamps: Clamps(), hand: none } }
 
+// The same wire, somewhere else, with nothing holding it.
+pub fn Tent.let_loose_at(self, center: Vector) -> Tent {
+  var wire = @wire
+  wire.shift(center - wire.hoop.center())
+  Tent { wire, clamps: Clamps(), hand: none }
+}
+
 pub fn Tent.clamp(edit self, spot: Spot) -> Color? {
   color = try @clamps.attach(@wire, spot)
   if @clamps.on_wire.size == 2 { @lift_off_ground() }

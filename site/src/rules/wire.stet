@@ -63,6 +63,11 @@ pub fn Wire.stored_energy(self) -> F64 {
   max(0.0, total)
 }
 
+// Moves the whole wire. In the rare case that the hoop refuses, it just stays where it is.
+pub fn Wire.shift(edit self, offset: Vector) {
+  _ = @hoop.move_to(@hoop.joints.map(joint => joint + offset))
+}
+
 pub fn Wire.step(edit self, pushes: [Push]) {
   (forces, torques) = @loads(pushes)
   for i in 0..segment_count {

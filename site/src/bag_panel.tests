@@ -1,0 +1,53 @@
+import test_tabs { css, wait }
+
+import ./player { color_of, ease_to_bag, fold, open_page }
+import ./rules/vector { vector }
+
+with test_tabs
+
+test "the open tent is measured against the chosen bag, which is drawn at its size" {
+  tab = open_page()
+
+  // The hoop is 180 cm across, and the wire adds 3.
+  expect tab.texts(css(".reading")) == ["183 / 140 cm", "3 / 105 cm"]
+  expect tab.texts(css(".fits .reading")) == ["3 / 105 cm"]
+  expect color_of(tab, vector(2.1, 0.0, 0.45)).a == 255
+  tab.click("Holdall")
+  wait(100ms)
+  expect tab.texts(css(".reading")) == ["183 / 95 cm", "3 / 45 cm"]
+  expect color_of(tab, vector(2.1, 0.0, 0.45)).a == 0
+  expect color_of(tab, vector(2.1, 0.0, 0.22)).a == 255
+}
+
+test "three coils are eased into the smallest bag, and burst out when it's unzipped" {
+  set_time_limit(2m)
+  tab = open_page()
+  tab.click("Original bag")
+  fold(tab, "360")
+  expect tab.count(css(".fits")) == 2 and not tab.is_visible("Zipped!")
+  ease_to_bag(tab)
+  expect tab.is_visible("Zipped!") and not tab.is_visible("Try a smaller bag")
+  expect tab.is_disabled("Add a clamp")
+
+  [width, thickness] = tab.texts(css(".reading b")) else panic("there are two gauges")
+  expect tab.has_text(css(".victory"), "{width} cm wide and {thickness} cm thick, in 6.")
+  tab.click("Unzip it")
+  wait(4s)
+  expect not tab.is_visible("Zipped!") and tab.count(css(".clamp-chip")) == 0
+  expect 180 <= (tab.texts(css(".reading b"))[0].to_int() else 0) <= 195
+}
+
+test "a figure eight is refused by the holdall, but will do for the hamper" {
+  set_time_limit(2m)
+  tab = open_page()
+  for title in ["Holdall", "Hamper"] {
+    tab.click(title)
+    fold(tab, "300")
+    ease_to_bag(tab)
+    expect tab.is_visible("Zipped!") == (title == "Hamper")
+  }
+
+  tab.click("Try a smaller bag")
+  wait(100ms)
+  expect tab.texts(css(".reading")) == ["183 / 95 cm", "3 / 45 cm"]
+}

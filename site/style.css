@@ -41,7 +41,7 @@ h1 {
   pointer-events: none;
 }
 
-.gauges, .victory {
+.gauges, .coach, .victory {
   border-radius: 14px;
   background: #fffaf0ee;
   box-shadow: 0 4px 18px #17394a30;
@@ -71,6 +71,24 @@ h1 {
 .bar { position: relative; width: 100%; height: 7px; border-radius: 4px; background: #e4dcc8 }
 .bar div { height: 100%; border-radius: inherit; background: var(--tone) }
 .bar i { position: absolute; top: -3px; width: 2px; height: 13px; background: var(--ink) }
+
+.coach {
+  --tone: var(--good);
+  inset: auto 1rem 1rem;
+  display: flex;
+  align-items: center;
+  gap: 1.2rem;
+  width: fit-content;
+  margin-inline: auto;
+  padding: 0.7rem 1.2rem;
+  font-size: 1.05rem;
+  pointer-events: none;
+}
+
+.coach p { margin: 0 }
+.coach.pleased { background: #e6f9e0f2 }
+.coach.alarmed { --tone: var(--bad); background: #ffe4dcf2; color: #92240e }
+.grip { flex: 0 0 6rem; width: 6rem; font-size: 0.75rem; font-weight: 700 }
 
 .victory {
   inset: 48% auto auto 36%;

@@ -1,5 +1,6 @@
 import ./bag_panel { BagPanel, Gauges, Victory }
 import ./clamp_panel { ClampPanel }
+import ./coach { Coach }
 import ./picture/bag_art { packing_end }
 import ./session
 import ./stage { Stage }
@@ -10,6 +11,7 @@ view Page() {
       <Stage/>
       <h1>"The Pop-Up Tent"</h1>
       <div class="gauges"><Gauges/></div>
+      if not session.bout.is_packed { <Coach/> }
       if session.seconds_packed >= packing_end { <Victory/> }
     </section>
     <aside>

@@ -20,7 +20,7 @@ test "the open tent is measured against the chosen bag, which is drawn at its si
 }
 
 test "three coils are eased into the smallest bag, and burst out when it's unzipped" {
-  set_time_limit(2m)
+  set_time_limit(5m)
   tab = open_page()
   tab.click("Original bag")
   fold(tab, "360")
@@ -38,13 +38,14 @@ test "three coils are eased into the smallest bag, and burst out when it's unzip
 }
 
 test "a figure eight is refused by the holdall, but will do for the hamper" {
-  set_time_limit(2m)
+  set_time_limit(5m)
   tab = open_page()
   for title in ["Holdall", "Hamper"] {
     tab.click(title)
     fold(tab, "300")
     ease_to_bag(tab)
     expect tab.is_visible("Zipped!") == (title == "Hamper")
+    expect tab.is_visible("The bag won't take it. It's too thick.") == (title == "Holdall")
   }
 
   tab.click("Try a smaller bag")

@@ -6,7 +6,7 @@ import ./rules/hoop { Spot, spots }
 import ./rules/vector { Vector, up }
 import ./session
 import ./viewpoint
-import ./rules/clamps
+import ./rules/clamps { Color }
 
 // A press that strays fewer pixels than this is a tap.
 const tap_slop = 5.0
@@ -15,7 +15,7 @@ const tap_slop = 5.0
 const bundle_width = 140
 
 // What a drag does. It's settled at the press, so that it can't change under the player's hand.
-type Effect = move_clamp(clamps.Color) | pull(Spot) | carry(clamp_count: Int)
+type Effect = move_clamp(Color) | pull(Spot) | carry(clamp_count: Int)
 
 // A pointer that's down on the tent. Others are ignored until it lifts.
 data Grab { id: Int, target: Target, effect: Effect, x: F64, y: F64, is_drag: Bool = false }

@@ -1,7 +1,7 @@
 // Paints one frame of everything that moves.
 import ./picture/bag_art { packing_end, paint_bag_back, paint_bag_front, stowed }
 import ./picture/brush { Brush, circle }
-import ./picture/clamp_art { paint_clamp, paint_hand, paint_mark, paint_post }
+import ./picture/clamp_art { paint_clamp, paint_gap, paint_hand, paint_mark, paint_post }
 import ./picture/tent_art { paint_shadow, paint_tent }
 import ./pointer
 import ./rules/bag
@@ -35,6 +35,7 @@ fn paint_packing(brush: Brush, bout: Bout, web: [Vector], seconds: F64) {
 fn paint_ground_marks(brush: Brush, bout: Bout, web: [Vector]) {
   paint_shadow(brush, web)
   for _, clamp in bout.tent.clamps.on_wire { paint_post(brush, clamp) }
+  if bout.tent.clamps.on_wire.values() is [a, b] { paint_gap(brush, a, b) }
   if bout.bag.accepts(bout.extent) {
     brush.outline(circle(bag.position, bout.bag.radius() + 0.1), "#fffbe0", 0.04)
   }

@@ -17,8 +17,8 @@ const drop_end = 1.0
 pub const packing_end = 1.6
 
 table cloth_of(bag: Bag) -> Dye {
-  :hamper => dye(226.0, 184.0, 124.0)
-  :holdall => dye(196.0, 72.0, 88.0)
+  :hamper   => dye(226.0, 184.0, 124.0)
+  :holdall  => dye(196.0, 72.0, 88.0)
   :original => dye(36.0, 160.0, 168.0)
 }
 
@@ -69,7 +69,10 @@ fn paint_staves(brush: Brush, bag: Bag, is_near: Bool) {
 // The lid sweeps round as the zip closes.
 fn paint_lid(brush: Brush, bag: Bag, closed: F64) {
   if closed == 0.0 { return }
-  zip = List.filled_by(49, i => on_circle(mouth_of(bag), bag.radius(), closed * tau * F64(i) / 48.0))
+  zip = List.filled_by(
+    49,
+    i => on_circle(mouth_of(bag), bag.radius(), closed * tau * F64(i) / 48.0),
+  )
   brush.fill(zip + [mouth_of(bag)], cloth_of(bag).lit(up).css())
   brush.line(zip, "#17394a", 0.026)
 }
@@ -83,7 +86,8 @@ pub fn stowed(web: [Vector], hoop: Hoop, bag: Bag, seconds: F64) -> List<Vector>
   tilt = min(topside.y, 1.0).acos() * flown
 
   inside = position + up * (bag.height() / 2.0)
-  above = between(center, inside + up * (bag.height() + 0.2), flown) + up * (0.4 * (pi * flown).sin())
+  above =
+    between(center, inside + up * (bag.height() + 0.2), flown) + up * (0.4 * (pi * flown).sin())
   place = between(above, inside, progress(seconds, flight_end, drop_end))
   web.map(point => place + turned(point - center, hinge, tilt))
 }

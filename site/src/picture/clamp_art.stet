@@ -61,3 +61,18 @@ fn paint_arc(brush: Brush, center: Vector, radius: F64, share: F64, color: Str) 
   brush.pen.line_width = 3.5
   brush.pen.stroke()
 }
+
+// A tape on the ground between two clamps' posts, which reads how far apart the clamps are.
+pub fn paint_gap(brush: Brush, a: Clamp, b: Clamp) {
+  (from, to) = (across(a.pose.position, up), across(b.pose.position, up))
+  brush.line([from, to], "#ffffffb0", 0.008)
+  centimeters = ((a.pose.position - b.pose.position).length() * 100.0).to_fixed(0)
+  label = brush.camera.project((from + to) / 2.0)
+  brush.pen.begin_path()
+  brush.pen.round_rect(label.x - 26.0, label.y - 9.0, 52.0, 18.0, 9.0)
+  brush.pen.fill_style = "#fffaf0e0"
+  brush.pen.fill()
+  brush.pen.font = "600 12px system-ui, sans-serif"
+  brush.pen.fill_style = ink
+  brush.pen.fill_text("{centimeters} cm", label.x, label.y + 1.0)
+}

@@ -2,10 +2,10 @@ import ./measure { Extent }
 import ./vector { vector }
 
 // Each bag is a drum, whose sizes are in centimeters.
-pub table Bag | title: Str           | width: Int | thickness: Int {
-  hamper      | "Hamper"     | 140        | 105
-  holdall     | "Holdall"            | 95         | 45
-  original    | "Original bag" | 73         | 22
+pub table Bag | title: Str     | width: Int | thickness: Int {
+  hamper      | "Hamper"       | 140        | 105
+  holdall     | "Holdall"      | 95         | 45
+  original    | "Original bag" | 75         | 25
 }
 
 pub const position = vector(2.1, 0.0, -0.2)

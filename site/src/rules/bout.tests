@@ -22,9 +22,9 @@ fn ease_to_bag(edit bout: Bout) {
 }
 
 test "a bag takes a tent of exactly its size, and not a centimeter more either way" {
-  expect Bag.original.accepts(Extent { width: 73, thickness: 22 })
-  expect not Bag.original.accepts(Extent { width: 74, thickness: 22 })
-  expect not Bag.original.accepts(Extent { width: 73, thickness: 23 })
+  expect Bag.original.accepts(Extent { width: 75, thickness: 25 })
+  expect not Bag.original.accepts(Extent { width: 76, thickness: 25 })
+  expect not Bag.original.accepts(Extent { width: 75, thickness: 26 })
 }
 
 test "tight coils are packed once they reach the bag, and then stay packed" {

@@ -72,7 +72,11 @@ pub fn Tent.release(edit self, color: Color) {
 }
 
 pub fn Tent.aim(edit self, color: Color, goal: Pose) {
-  @clamps.aim(color, Pose { position: within_reach(goal.position), roll: goal.roll.clamp(-most_turn, most_turn), twist: goal.twist.clamp(-most_turn, most_turn) })
+  @clamps.aim(color, Pose {
+    position: within_reach(goal.position),
+    roll: goal.roll.clamp(-most_turn, most_turn),
+    twist: goal.twist.clamp(-most_turn, most_turn),
+  })
 }
 
 // Moves all the clamps together.

@@ -1,0 +1,33 @@
+import ./clamp { Pose }
+import ./vector { vector }
+
+fn advice_after(edit bout: Bout, gap: F64, twist: F64) -> Advice {
+  bout.play(:aim(:blue, Pose { position: vector(gap - 0.9, 0.6, 0.0), twist: twist.to_radians() }))
+  _ = bout.advance(4000)
+  advice_for(bout)
+}
+
+test "following the advice folds the tent small enough for the smallest bag" {
+  var bout = Bout(:original)
+  for advice in [Advice.first_clamp, :second_clamp] {
+    expect advice_for(bout) == advice
+    bout.play(:clamp(bout.tent.suggested_spot()))
+  }
+
+  expect advice_for(bout) == :bring_closer
+  expect advice_after(edit bout, 0.8, 0.0) == :keep_twisting
+  expect advice_after(edit bout, 0.8, 360.0) == :fine_tune
+  expect advice_after(edit bout, 0.66, 360.0) == :carry
+
+  bout.play(:carry(vector(0.4, 0.0, 0.0)))
+  expect bout.advance(250) == [] and advice_for(bout) == :slipping
+}
+
+test "half a turn of each clamp does as well as a full turn of one" {
+  var bout = Bout(:original)
+  bout.play(:clamp(24))
+  bout.play(:clamp(0))
+  _ = advice_after(edit bout, 0.66, 0.0)
+  bout.play(:aim(:red, Pose { position: vector(-0.9, 0.6, 0.0), twist: 180.0.to_radians() }))
+  expect advice_after(edit bout, 0.66, 180.0) == :carry
+}

@@ -161,3 +161,10 @@ aside h2 {
 .slider { grid-template-columns: 3rem 1fr 3.4rem; align-items: center; gap: 0.5rem }
 .slider input { width: 100%; min-width: 0 }
 .slider b { text-align: end; font-variant-numeric: tabular-nums }
+
+.tally { display: grid; grid-template-columns: repeat(3, 1fr); margin: 0; text-align: center }
+.tally > div { display: block }
+.tally dt { font-size: 0.8rem }
+.tally dd { margin: 0; font-size: 1.25rem; font-weight: 700; font-variant-numeric: tabular-nums }
+
+aside footer { margin-top: auto }

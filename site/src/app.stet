@@ -1,6 +1,9 @@
+import icons { Icon }
+
 import ./bag_panel { BagPanel, Gauges, Victory }
 import ./clamp_panel { ClampPanel }
 import ./coach { Coach }
+import ./fanfare
 import ./picture/bag_art { packing_end }
 import ./session
 import ./stage { Stage }
@@ -17,6 +20,21 @@ view Page() {
     <aside>
       <BagPanel/>
       <ClampPanel/>
+      <Tally/>
+      <footer>
+        <button on.click={session.start(session.bout.bag)}>"Start over"</button>
+        <button class="ghost icon end" aria-label="Sound" aria-pressed={fanfare.is_sound_on} on.click={fanfare.toggle_sound()}>
+          <Icon name={if fanfare.is_sound_on { icons.volume_2 } else { icons.volume_x }}/>
+        </button>
+      </footer>
     </aside>
   </main>
+}
+
+view Tally() {
+  <dl class="tally">
+    <div><dt>"Time"</dt><dd>"{session.bout.seconds.to_fixed(1)} s"</dd></div>
+    <div><dt>"Wound up"</dt><dd>"{session.bout.tent.wire.stored_energy().to_fixed(0)} J"</dd></div>
+    <div class="bursts"><dt>"Bursts"</dt><dd>"{session.burst_count}"</dd></div>
+  </dl>
 }

@@ -1,7 +1,11 @@
 // Paints one frame of everything that moves.
+import browser
+
+import ./fanfare
 import ./picture/bag_art { packing_end, paint_bag_back, paint_bag_front, stowed }
 import ./picture/brush { Brush, circle }
 import ./picture/clamp_art { paint_clamp, paint_gap, paint_hand, paint_mark, paint_post }
+import ./picture/flurry { paint_flurry }
 import ./picture/tent_art { paint_shadow, paint_tent }
 import ./pointer
 import ./rules/bag
@@ -20,6 +24,10 @@ pub fn paint(brush: Brush, time: F64) {
     paint_ground_marks(brush, bout, web)
     paint_tent_and_bag(brush, bout, web)
     paint_grips(brush, bout.tent, time)
+  }
+
+  if fanfare.showing is some(flurry) {
+    paint_flurry(brush, flurry, is_calm: window.match_media("(prefers-reduced-motion)").matches)
   }
 }
 

@@ -1,16 +1,20 @@
 // The bout that's being fought.
+import ./fanfare
+import ./picture/bag_art { drop_end }
 import ./picture/skin { Skin }
-import ./rules/bag { Bag }
+import ./rules/bag { Bag, position }
 import ./rules/bout { Bout, Move }
 import ./rules/clamp { Pose }
 import ./rules/clamps { Color }
 import ./rules/hoop { Hoop }
-import ./rules/vector { Vector, zero }
+import ./rules/vector { Vector, up, zero }
 import ./rules/wire { step_seconds }
 
 pub var bout = Bout(:hamper)
 pub var skin = Skin(Hoop.open())
 pub var seconds_packed = 0.0
+pub var burst_count = 0
+var was_wound_up = false
 var last_touched = Color.red
 
 pub live colors_in_use = if @bout.is_packed {
@@ -30,12 +34,17 @@ pub live selected = if @colors_in_use.has(@last_touched) {
 }
 
 pub fn start(bag: Bag) { begin(Bout(bag)) }
-pub fn unzip() { begin(@bout.unzipped()) }
+pub fn unzip() {
+  begin(@bout.unzipped())
+  fanfare.mark(:burst, @bout.tent.wire.hoop.center())
+}
 
 fn begin(take fresh: Bout) {
   @bout = fresh
   @skin = Skin(@bout.tent.wire.hoop)
   @seconds_packed = 0.0
+  @burst_count = 0
+  @was_wound_up = false
 }
 
 pub fn select(color: Color) { @last_touched = color }
@@ -43,6 +52,7 @@ pub fn select(color: Color) { @last_touched = color }
 pub fn play(move: Move) {
   @bout.play(move)
   if move is :clamp(spot) {
+    fanfare.click()
     for color, clamp in @bout.tent.clamps.on_wire {
       if clamp.spot == spot { select(color) }
     }
@@ -67,7 +77,27 @@ pub fn nudge(color: Color, offset: Vector = zero, roll: F64 = 0.0, twist: F64 = 
 }
 
 pub fn tick(seconds: F64) {
-  _ = @bout.advance((seconds / step_seconds).round().to_int_clamped())
-  if @bout.is_packed { @seconds_packed += seconds }
+  if @bout.is_packed { zip_up(seconds) } else { wrestle(seconds) }
   @skin.follow(@bout.tent.wire.hoop, seconds)
+  fanfare.tick(seconds)
+}
+
+fn wrestle(seconds: F64) {
+  slipped = @bout.advance((seconds / step_seconds).round().to_int_clamped())
+  if @was_wound_up and @bout.tent.is_loose() {
+    @burst_count += 1
+    fanfare.mark(:burst, @bout.tent.wire.hoop.center())
+  } else if not slipped.is_empty() {
+    fanfare.mark(:slip, @bout.tent.wire.hoop.center())
+  }
+
+  @was_wound_up = @bout.tent.is_wound_up()
+}
+
+fn zip_up(seconds: F64) {
+  if @seconds_packed < drop_end <= @seconds_packed + seconds {
+    fanfare.mark(:packed, position + up * @bout.bag.height())
+  }
+
+  @seconds_packed += seconds
 }

@@ -13,7 +13,7 @@ const trim = "#fff6de"
 
 // The tent flies to the bag's mouth, drops in, and is zipped up. These are in seconds.
 const flight_end = 0.6
-const drop_end = 1.0
+pub const drop_end = 1.0
 pub const packing_end = 1.6
 
 table cloth_of(bag: Bag) -> Dye {

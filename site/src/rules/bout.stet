@@ -81,7 +81,7 @@ pub fn Bout.unzipped(self) -> Bout {
 
 // Only a tent that's clamped can be offered to the bag. A loose one would leap straight out.
 pub fn Bout.is_at_bag(self) -> Bool {
-  @tent.clamps.on_wire.size > 0
+  not @tent.is_loose()
     and across(@tent.wire.hoop.center() - bag.position, up).length() <= @rim_distance() + 0.1
 }
 

@@ -17,6 +17,9 @@ const furthest_reach = 3.2
 // A clamp rolls or twists this far each way, in radians.
 pub const most_turn = 1.25 * tau
 
+// A tent that's let go with more joules than this in it bursts, and doesn't just flop.
+const bursting_energy = 20.0
+
 const hand_stiffness = 300.0
 const hand_damping = 10.0
 const hand_strength = 45.0
@@ -59,7 +62,7 @@ pub fn Tent.suggested_spot(self) -> Spot {
 
 // Only the first two clamps have their places marked, since two are enough to fold it.
 pub fn Tent.marked_spot(self) -> Spot? {
-  if @clamps.on_wire.size < 2 { @suggested_spot() } else { none }
+  if @is_loose() { @suggested_spot() } else { none }
 }
 
 fn spots_between(a: Spot, b: Spot) -> Int { min((a - b).abs(), segment_count - (a - b).abs()) }
@@ -93,6 +96,10 @@ pub fn Tent.pull(edit self, spot: Spot, goal: Vector) {
 
 pub fn Tent.let_go(edit self) { @hand = none }
 
+// It takes two clamps to hold the tent in any shape.
+pub fn Tent.is_loose(self) -> Bool { @clamps.on_wire.size < 2 }
+pub fn Tent.is_wound_up(self) -> Bool { not @is_loose() and @wire.stored_energy() > bursting_energy }
+
 fn within_reach(point: Vector) -> Vector {
   limited(across(point, up), furthest_reach) + up * point.y.clamp(wire_radius, highest_reach)
 }
@@ -104,7 +111,7 @@ pub fn Tent.advance(edit self, steps: Int) -> List<Color> {
     var pushes = @clamps.step(@wire, @wire.stored_energy())
     if @hand is some(hand) {
       pushes.push(hand.push(@wire))
-    } else if @clamps.on_wire.size < 2 {
+    } else if @is_loose() {
       pushes += unfurling(@wire)
     }
 

@@ -1,0 +1,53 @@
+// Marks the big moments with a flurry and a noise.
+import browser
+
+import ./picture/flurry { Flurry, Occasion, flurry_seconds }
+import ./rules/vector { Vector }
+
+pub var showing: Flurry? = none
+pub var is_sound_on = true
+
+// A browser allows sound only after a click or a key press, so this is made for the first noise.
+var audio: AudioContext? = none
+
+pub fn toggle_sound() { @is_sound_on = not @is_sound_on }
+
+pub fn mark(occasion: Occasion, center: Vector) {
+  // The second clamp often slips just after the first, and shouldn't upstage the burst.
+  if occasion != :slip or @showing is none { @showing = Flurry { occasion, center } }
+  match occasion {
+    :slip => glide(:triangle, 1900.0, 1500.0, 0.3, 0.12)
+    :packed => glide(:sawtooth, 45.0, 420.0, 0.7, 0.15)
+    :burst => {
+      glide(:sine, 170.0, 35.0, 0.7, 0.6)
+      glide(:triangle, 120.0, 520.0, 0.5, 0.15)
+    }
+  }
+}
+
+pub fn click() { glide(:square, 900.0, 300.0, 0.04, 0.06) }
+
+pub fn tick(seconds: F64) {
+  flurry = @showing else return
+  age = flurry.age + seconds
+  @showing = if age < flurry_seconds { Flurry { ..flurry, age } } else { none }
+}
+
+// A tone that slides from one pitch to another as it dies away.
+fn glide(wave: OscillatorType, from_hertz: F64, to_hertz: F64, seconds: F64, loudness: F64) {
+  if not @is_sound_on { return }
+  if @audio is none and window.supports("AudioContext") { @audio = AudioContext() }
+  context = @audio else return
+  (start, end) = (context.current_time, context.current_time + seconds)
+
+  tone = OscillatorNode(context, type: wave)
+  tone.frequency.set_value_at_time(from_hertz, start)
+  tone.frequency.exponential_ramp_to_value_at_time(to_hertz, end)
+  volume = GainNode(context)
+  volume.gain.set_value_at_time(loudness, start)
+  volume.gain.exponential_ramp_to_value_at_time(0.002, end)
+  tone.connect(volume)
+  volume.connect(context.destination)
+  tone.start(start)
+  tone.stop(end)
+}

@@ -7,6 +7,7 @@ import ./rules/bout { Bout, Move }
 import ./rules/clamp { Pose }
 import ./rules/clamps { Color }
 import ./rules/hoop { Hoop }
+import ./rules/lesson { Lesson }
 import ./rules/vector { Vector, up, zero }
 import ./rules/wire { step_seconds }
 
@@ -16,6 +17,9 @@ pub var seconds_packed = 0.0
 pub var burst_count = 0
 var was_wound_up = false
 var last_touched = Color.red
+
+// The lesson plays until it's over, or the player makes a move.
+pub var demonstration: Lesson? = none
 
 pub live colors_in_use = if @bout.is_packed {
   []
@@ -34,6 +38,11 @@ pub live selected = if @colors_in_use.has(@last_touched) {
 }
 
 pub fn start(bag: Bag) { begin(Bout(bag)) }
+pub fn show_me() {
+  start(@bout.bag)
+  @demonstration = Lesson()
+}
+
 pub fn unzip() {
   begin(@bout.unzipped())
   fanfare.mark(:burst, @bout.tent.wire.hoop.center())
@@ -43,6 +52,7 @@ fn begin(take fresh: Bout) {
   @bout = fresh
   @skin = Skin(@bout.tent.wire.hoop)
   @seconds_packed = 0.0
+  @demonstration = none
   @burst_count = 0
   @was_wound_up = false
 }
@@ -50,6 +60,11 @@ fn begin(take fresh: Bout) {
 pub fn select(color: Color) { @last_touched = color }
 
 pub fn play(move: Move) {
+  @demonstration = none
+  apply(move)
+}
+
+fn apply(move: Move) {
   @bout.play(move)
   if move is :clamp(spot) {
     fanfare.click()
@@ -83,6 +98,7 @@ pub fn tick(seconds: F64) {
 }
 
 fn wrestle(seconds: F64) {
+  if demonstrated_move(seconds) is some(move) { apply(move) }
   slipped = @bout.advance((seconds / step_seconds).round().to_int_clamped())
   if @was_wound_up and @bout.tent.is_loose() {
     @burst_count += 1
@@ -92,6 +108,10 @@ fn wrestle(seconds: F64) {
   }
 
   @was_wound_up = @bout.tent.is_wound_up()
+}
+
+fn demonstrated_move(seconds: F64) -> Move? {
+  if edit @demonstration is some(lesson) { lesson.next_move(@bout, seconds) } else { none }
 }
 
 fn zip_up(seconds: F64) {

@@ -126,9 +126,9 @@ aside h2 {
   text-transform: uppercase;
 }
 
-.bags { display: grid; grid-template-columns: repeat(3, 1fr); gap: 0.4rem }
+.bags, .shapes { display: grid; grid-template-columns: repeat(3, 1fr); gap: 0.4rem }
 
-.bags button {
+.bags button, .shapes li {
   display: grid;
   justify-content: center;
   justify-items: center;
@@ -139,7 +139,11 @@ aside h2 {
   background: white;
 }
 
-.bags [aria-pressed="true"] { border-color: var(--ink); background: #ffeeb8 }
+.bags [aria-pressed="true"], .shapes .current { border-color: var(--ink); background: #ffeeb8 }
+
+.shapes { margin: 0; padding: 0; font-size: 0.78rem }
+.shapes svg { width: 3.4rem; fill: none; stroke: #a9a18c; stroke-width: 2.5; stroke-linejoin: round }
+.shapes .made svg { fill: #ffb03a; stroke: var(--ink) }
 
 /* This keeps its height when it's empty, so that nothing jumps when a clamp slips. */
 .clamps { min-height: 10.5rem; flex-shrink: 0; align-content: start }
@@ -158,7 +162,7 @@ aside h2 {
   text-transform: capitalize;
 }
 
-.slider { grid-template-columns: 3rem 1fr 3.4rem; align-items: center; gap: 0.5rem }
+.slider { display: grid; grid-template-columns: 3rem 1fr 3.4rem; align-items: center; gap: 0.5rem }
 .slider input { width: 100%; min-width: 0 }
 .slider b { text-align: end; font-variant-numeric: tabular-nums }
 

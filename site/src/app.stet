@@ -7,6 +7,7 @@ import ./fanfare
 import ./picture/bag_art { packing_end }
 import ./session
 import ./stage { Stage }
+import ./trophies { ShapePanel }
 
 view Page() {
   <main class="light">
@@ -20,6 +21,7 @@ view Page() {
     <aside>
       <BagPanel/>
       <ClampPanel/>
+      <ShapePanel/>
       <Tally/>
       <footer>
         <button class="primary" on.click={session.show_me()}><Icon name={icons.play}/>"Show me"</button>

@@ -3,6 +3,7 @@ import icons { Icon }
 
 import ./rules/bag { Bag }
 import ./session
+import ./trophies
 
 pub view BagPanel() {
   <section>
@@ -17,6 +18,11 @@ pub view BagPanel() {
         >
           <b>{bag.title}</b>
           <small>"{bag.width} × {bag.thickness} cm"</small>
+          if trophies.card.best_for(bag) is some(seconds) {
+            <small class="best success">"Best {seconds.to_fixed(1)} s"</small>
+          } else {
+            <small class="best muted">"Not packed"</small>
+          }
         </button>
       }
     </div>
@@ -56,7 +62,9 @@ pub view Victory() {
       "{session.bout.extent.width} cm wide and {session.bout.extent.thickness} cm thick, in {session.bout.seconds.to_fixed(1)} s."
     </p>
     <div class="row">
-      if bag.next_smaller() is some(smaller) {
+      if session.had_help {
+        <button class="primary" autofocus on.click={session.start(bag)}>"Your turn"</button>
+      } else if bag.next_smaller() is some(smaller) {
         <button class="primary" autofocus on.click={session.start(smaller)}>
           "Try a smaller bag"
         </button>

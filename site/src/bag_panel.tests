@@ -9,13 +9,13 @@ test "the open tent is measured against the chosen bag, which is drawn at its si
   tab = open_page()
 
   // The hoop is 180 cm across, and the wire adds 3.
-  expect tab.texts(css(".reading")) == ["183 / 140 cm", "3 / 105 cm"]
-  expect tab.texts(css(".fits .reading")) == ["3 / 105 cm"]
-  expect color_of(tab, vector(2.1, 0.0, 0.45)).a == 255
+  expect tab.texts(css(".reading")) == ["183 / 130 cm", "3 / 75 cm"]
+  expect tab.texts(css(".fits .reading")) == ["3 / 75 cm"]
+  expect color_of(tab, vector(2.1, 0.0, 0.4)).a == 255
   tab.click("Holdall")
   wait(100ms)
   expect tab.texts(css(".reading")) == ["183 / 95 cm", "3 / 45 cm"]
-  expect color_of(tab, vector(2.1, 0.0, 0.45)).a == 0
+  expect color_of(tab, vector(2.1, 0.0, 0.4)).a == 0
   expect color_of(tab, vector(2.1, 0.0, 0.22)).a == 255
 }
 

@@ -43,15 +43,14 @@ fn paint_packing(brush: Brush, bout: Bout, web: [Vector], seconds: F64) {
 fn paint_ground_marks(brush: Brush, bout: Bout, web: [Vector]) {
   paint_shadow(brush, web)
   for _, clamp in bout.tent.clamps.on_wire { paint_post(brush, clamp) }
-  if bout.tent.clamps.on_wire.values() is [a, b] { paint_gap(brush, a, b) }
-  if bout.bag.accepts(bout.extent) {
+  if bout.bag.accepts(bout.extent) and not bout.tent.is_loose() {
     brush.outline(circle(bag.position, bout.bag.radius() + 0.1), "#fffbe0", 0.04)
   }
 }
 
 fn paint_tent_and_bag(brush: Brush, bout: Bout, web: [Vector]) {
-  from_bag = across(bout.tent.wire.hoop.center() - bag.position, up)
-  is_behind_bag = from_bag.dot(brush.camera.forward) > 0.0
+  from_bag = bout.tent.wire.hoop.center() - bag.position
+  is_behind_bag = from_bag.y < bout.bag.height() and across(from_bag, up).dot(brush.camera.forward) > 0.0
   if is_behind_bag { paint_tent(brush, web, bout.tent.wire) }
   paint_bag_back(brush, bout.bag)
   paint_bag_front(brush, bout.bag, 0.0)
@@ -61,6 +60,7 @@ fn paint_tent_and_bag(brush: Brush, bout: Bout, web: [Vector]) {
 // These go on top of everything, so that they can always be reached.
 fn paint_grips(brush: Brush, tent: Tent, time: F64) {
   hoop = tent.wire.hoop
+  if tent.clamps.on_wire.values() is [a, b] { paint_gap(brush, a, b) }
   if tent.hand is some(hand) {
     paint_hand(brush, hoop.point(hand.spot), hand.goal)
   } else if tent.marked_spot() is some(spot) {

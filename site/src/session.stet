@@ -8,6 +8,7 @@ import ./rules/clamp { Pose }
 import ./rules/clamps { Color }
 import ./rules/hoop { Hoop }
 import ./rules/lesson { Lesson }
+import ./rules/shape { shape_of }
 import ./rules/vector { Vector, up, zero }
 import ./rules/wire { step_seconds }
 
@@ -20,7 +21,9 @@ var last_touched = Color.red
 
 // The lesson plays until it's over, or the player makes a move.
 pub var demonstration: Lesson? = none
+pub var had_help = false
 
+pub live shape = shape_of(@bout.tent.wire, @bout.extent)
 pub live colors_in_use = if @bout.is_packed {
   []
 } else {
@@ -41,6 +44,7 @@ pub fn start(bag: Bag) { begin(Bout(bag)) }
 pub fn show_me() {
   start(@bout.bag)
   @demonstration = Lesson()
+  @had_help = true
 }
 
 pub fn unzip() {
@@ -53,6 +57,7 @@ fn begin(take fresh: Bout) {
   @skin = Skin(@bout.tent.wire.hoop)
   @seconds_packed = 0.0
   @demonstration = none
+  @had_help = false
   @burst_count = 0
   @was_wound_up = false
 }

@@ -14,7 +14,7 @@ pub view Stage() {
   <canvas
     id="scene"
     role="img"
-    aria-label="The tent"
+    aria-label="The tent: {session.shape.title}"
     class.can-grab={pointer.hovered is not none}
     class.grabbing={pointer.is_grabbing}
     on.mount={await animate(element)}

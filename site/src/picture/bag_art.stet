@@ -5,7 +5,7 @@ import math { pi, tau }
 import ../rules/bag { Bag, position }
 import ../rules/hoop { Hoop }
 import ../rules/measure { thinnest_axis }
-import ../rules/vector { Vector, between, turned, up }
+import ../rules/vector { Vector, across, between, turned, up }
 import ./brush { Brush, Dye, circle, dye, on_circle, shadow_of }
 
 const stave_count = 48
@@ -40,10 +40,13 @@ pub fn paint_bag_back(brush: Brush, bag: Bag) {
 pub fn paint_bag_front(brush: Brush, bag: Bag, seconds: F64) {
   paint_staves(brush, bag, is_near: true)
   paint_lid(brush, bag, progress(seconds, drop_end, packing_end))
+  paint_label(brush, bag)
+}
 
-  front = position + brush.camera.right.cross(up) * bag.radius() + up * (bag.height() / 2.0)
-  label = brush.camera.project(front)
-  brush.pen.font = "700 {max(9.0, label.scale * bag.radius() * 0.22)}px system-ui, sans-serif"
+fn paint_label(brush: Brush, bag: Bag) {
+  toward_eye = across(brush.camera.eye - position, up).normalize_or_zero()
+  label = brush.camera.project(position + toward_eye * bag.radius() + up * (bag.height() / 2.0))
+  brush.pen.font = "700 {max(8.0, label.scale * bag.radius() * 0.19)}px sans-serif"
   brush.pen.fill_style = if bag == :hamper { "#5a3a1c" } else { trim }
   brush.pen.fill_text("{bag.width} × {bag.thickness} cm", label.x, label.y)
 }
@@ -62,6 +65,10 @@ fn paint_staves(brush: Brush, bag: Bag, is_near: Bool) {
     cloth = cloth_of(bag) * if stave % 2 == 0 { 1.0 } else { 0.96 }
     color = if is_near { cloth.lit(outward) } else { cloth.lit(-outward) * 0.62 }
     brush.fill([left, right, right + rise, left + rise], color.css())
+    for level in [0.12, 0.84] {
+      brush.line([left + rise * level, right + rise * level], (color * 0.78).css(), 0.03 * bag.height())
+    }
+
     if is_near { brush.line([left + rise, right + rise], trim, 0.022) }
   }
 }

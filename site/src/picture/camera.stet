@@ -28,8 +28,8 @@ pub type Camera {
   pub readonly yaw: F64,
   pub readonly right: Vector,
   pub readonly forward: Vector,
+  pub readonly eye: Vector,
   upward: Vector,
-  eye: Vector,
   focal_length: F64,
 }
 

@@ -58,7 +58,11 @@ fn paint_word(brush: Brush, flurry: Flurry) {
   pen.font = "italic 900 {size}px system-ui, sans-serif"
   pen.line_width = pixel.scale * 0.05
   pen.stroke_style = "#17394a"
-  pen.stroke_text(word, pixel.x, pixel.y)
+
+  // The word is kept on the canvas, wherever the tent is.
+  margin = 0.55 * pen.measure_text(word).width
+  (x, y) = (max(margin, min(pixel.x, brush.camera.width - margin)), max(pixel.y, 0.25 * brush.camera.height))
+  pen.stroke_text(word, x, y)
   pen.fill_style = "#fff6de"
-  pen.fill_text(word, pixel.x, pixel.y)
+  pen.fill_text(word, x, y)
 }

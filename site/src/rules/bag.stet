@@ -3,7 +3,7 @@ import ./vector { vector }
 
 // Each bag is a drum, whose sizes are in centimeters.
 pub table Bag | title: Str     | width: Int | thickness: Int {
-  hamper      | "Hamper"       | 140        | 105
+  hamper      | "Hamper"       | 130        | 75
   holdall     | "Holdall"      | 95         | 45
   original    | "Original bag" | 75         | 25
 }

@@ -73,9 +73,9 @@ pub fn Bout.advance(edit self, steps: Int) -> List<Color> {
   slipped
 }
 
-// A new bout, which begins with this tent let loose above its bag.
+// A new bout, which begins with this tent leaping out of its bag.
 pub fn Bout.unzipped(self) -> Bout {
-  tent = @tent.let_loose_at(bag.position + up * (@bag.height() + 0.5))
+  tent = @tent.thrown_from(bag.position + up * (@bag.height() + 0.3))
   Bout { extent: measure(tent.wire.hoop), tent, bag: @bag }
 }
 

@@ -31,10 +31,10 @@ pub type Tent { pub readonly wire: Wire, pub readonly clamps: Clamps, pub readon
 
 pub fn Tent.new() -> Tent { Tent { wire: Wire.open(), clamps: Clamps(), hand: none } }
 
-// The same wire, somewhere else, with nothing holding it.
-pub fn Tent.let_loose_at(self, center: Vector) -> Tent {
+// The same wire, thrown toward the pitch with nothing holding it.
+pub fn Tent.thrown_from(self, center: Vector) -> Tent {
   var wire = @wire
-  wire.shift(center - wire.hoop.center())
+  wire.throw(center - wire.hoop.center(), up - across(center, up) * 1.6)
   Tent { wire, clamps: Clamps(), hand: none }
 }
 

@@ -63,8 +63,9 @@ pub fn Wire.stored_energy(self) -> F64 {
   max(0.0, total)
 }
 
-// Moves the whole wire. In the rare case that the hoop refuses, it just stays where it is.
-pub fn Wire.shift(edit self, offset: Vector) {
+// Moves the whole wire and sets it flying. If the hoop refuses the move, it flies from where it is.
+pub fn Wire.throw(edit self, offset: Vector, velocity: Vector) {
+  @velocities.fill(velocity)
   _ = @hoop.move_to(@hoop.joints.map(joint => joint + offset))
 }
 

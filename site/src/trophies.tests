@@ -1,0 +1,30 @@
+import test_tabs { css, wait }
+
+import ./player { ease_to_bag, fold, open_page }
+
+with test_tabs
+
+test "a packing time and a shape are still there after a reload" {
+  set_time_limit(5m)
+  tab = open_page()
+  expect tab.is_visible("Now: Open hoop") and tab.count(css(".made")) == 0
+  tab.click("Holdall")
+  fold(tab, "360")
+  expect tab.is_visible("Now: Stacked coils")
+  ease_to_bag(tab)
+  time = tab.texts(css(".tally dd"))[0]
+  tab.reload()
+  expect tab.texts(css(".best")) == ["Not packed", "Best {time}", "Not packed"]
+  expect tab.texts(css(".made b")).has("Stacked coils")
+}
+
+test "the lesson packs the tent, and earns nothing" {
+  set_time_limit(5m)
+  tab = open_page()
+  tab.click("Show me")
+  wait(19s)
+  expect tab.is_visible("Zipped!") and tab.count(css(".made")) == 0
+  expect tab.texts(css(".best")) == ["Not packed", "Not packed", "Not packed"]
+  tab.click("Your turn")
+  expect tab.attribute("Hamper", "aria-pressed") == "true" and tab.is_visible("Now: Open hoop")
+}

@@ -172,3 +172,7 @@ aside h2 {
 .tally dd { margin: 0; font-size: 1.25rem; font-weight: 700; font-variant-numeric: tabular-nums }
 
 aside footer { margin-top: auto }
+
+.help { width: min(46rem, 94vw); max-width: none }
+.help .columns { --column-width: 16rem; --gap: 2rem }
+.help h3, .help p { margin: 0 0 0.7rem }

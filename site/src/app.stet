@@ -4,13 +4,15 @@ import ./bag_panel { BagPanel, Gauges, Victory }
 import ./clamp_panel { ClampPanel }
 import ./coach { Coach }
 import ./fanfare
+import ./help { Help }
+import ./keyboard
 import ./picture/bag_art { packing_end }
 import ./session
 import ./stage { Stage }
 import ./trophies { ShapePanel }
 
 view Page() {
-  <main class="light">
+  <main class="light" on.keydown={keyboard.press(event)}>
     <section class="stage">
       <Stage/>
       <h1>"The Pop-Up Tent"</h1>
@@ -29,6 +31,7 @@ view Page() {
         <button class="ghost icon end" aria-label="Sound" aria-pressed={fanfare.is_sound_on} on.click={fanfare.toggle_sound()}>
           <Icon name={if fanfare.is_sound_on { icons.volume_2 } else { icons.volume_x }}/>
         </button>
+        <Help/>
       </footer>
     </aside>
   </main>

@@ -23,7 +23,10 @@ pub view ClampPanel() {
       <div class="clamp-chips">
         for color in session.colors_in_use key color.name { <Chip color={color}/> }
       </div>
-      <Sliders color={selected}/>
+      // An arrow key that works a slider mustn't move the clamp as well.
+      <div on.keydown={if event.key.starts_with("Arrow") { event.stop_propagation() }}>
+        <Sliders color={selected}/>
+      </div>
     } else {
       <p class="muted">
         "There are none on the wire. Each one can be dragged, twisted and rolled."

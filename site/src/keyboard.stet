@@ -1,0 +1,65 @@
+// The keys, which can do all that the pointer can to the clamps.
+import widgets/shortcuts { Command }
+
+import ./rules/vector { Vector, up }
+import ./session
+import ./viewpoint
+
+// One press goes this many meters, which is gentle enough for a key that's held down.
+const stride = 0.03
+const notch = 15.0.to_radians()
+
+pub type Action = add | next | release | twist(F64) | roll(F64) | raise(F64)
+
+pub const commands: List<Command<Action>> = [
+  Command { id: :add, label: "Add a clamp", keys: "c" },
+  Command { id: :next, label: "Select the next clamp", keys: "n" },
+  Command { id: :release, label: "Release it", keys: "x" },
+  Command { id: :twist(notch), label: "Twist it", keys: "d" },
+  Command { id: :twist(-notch), label: "Twist it back", keys: "a" },
+  Command { id: :roll(notch), label: "Roll it", keys: "e" },
+  Command { id: :roll(-notch), label: "Roll it back", keys: "q" },
+  Command { id: :raise(stride), label: "Raise it", keys: "w" },
+  Command { id: :raise(-stride), label: "Lower it", keys: "s" },
+]
+
+var listener = shortcuts.Listener()
+
+pub fn press(event: KeyEvent) {
+  if @listener.press(event, commands) is some(chosen) {
+    perform(chosen)
+  } else if direction_of(event.key) is some(direction) and not (event.alt or event.meta) {
+    event.prevent_default()
+    color = session.selected else return
+    offset = direction * stride
+    if event.shift { session.play(:carry(offset)) } else { session.nudge(color, offset: offset) }
+  }
+}
+
+fn perform(chosen: Action) {
+  if chosen == :add and session.can_add_clamp { session.add_clamp() }
+  color = session.selected else return
+  match chosen {
+    :add => return
+    :next => session.select(
+      session.colors_in_use.first_where(other => Int(other) > Int(color))
+        else session.colors_in_use[0]
+    )
+    :release => session.play(:release(color))
+    :twist(angle) => session.nudge(color, twist: angle)
+    :roll(angle) => session.nudge(color, roll: angle)
+    :raise(meters) => session.nudge(color, offset: up * meters)
+  }
+}
+
+// The arrows go by the picture, whichever way the camera faces.
+fn direction_of(key: Str) -> Vector? {
+  right = viewpoint.camera.right
+  match key {
+    "ArrowLeft" => -right
+    "ArrowRight" => right
+    "ArrowUp" => up.cross(right)
+    "ArrowDown" => right.cross(up)
+    else => none
+  }
+}

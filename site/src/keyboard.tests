@@ -1,0 +1,54 @@
+import test_tabs { BrowserTab, css, wait }
+
+import ./player { blue_place, open_page, shows_blue_clamp }
+
+with test_tabs
+
+fn hold(tab: BrowserTab, key: Str, presses: Int) {
+  tab.key_down(key)
+  for _ in 1..presses {
+    tab.key_repeat(key)
+    wait(33ms)
+  }
+
+  tab.key_up(key)
+}
+
+test "the tent can be packed with the keys alone" {
+  set_time_limit(5m)
+  tab = open_page()
+  tab.click("Original bag")
+  for _ in 0..2 { tab.press("c") }
+  hold(tab, "left", 38)
+  hold(tab, "d", 24)
+  wait(3s)
+  expect tab.value("Twist") == "360"
+  tab.key_down("shift")
+  hold(tab, "right", 70)
+  wait(2s)
+  expect tab.is_visible("Zipped!")
+}
+
+test "each key works on the selected clamp, and does nothing if there's none" {
+  tab = open_page()
+  for key in ["x", "n", "left", "d", "c", "c", "n", "a", "e", "e", "e", "q", "w", "w", "s"] {
+    tab.press(key)
+  }
+
+  expect tab.texts(css(".slider b")) == ["-15°", "30°", "63 cm"]
+  tab.press("x")
+  expect tab.texts(css(".clamp-chip [aria-pressed]")) == ["blue"]
+  expect tab.texts(css(".slider b")) == ["0°", "0°", "60 cm"]
+}
+
+test "a slider keeps the arrows to itself, and the help keeps every key" {
+  tab = open_page()
+  for _ in 0..2 { tab.press("c") }
+  for _ in 0..4 { tab.press_in("Roll", "left") }
+  wait(700ms)
+  expect tab.value("Roll") == "-20" and shows_blue_clamp(tab, blue_place)
+  tab.click("How to play")
+  tab.press("x")
+  tab.click("Back to the tent")
+  expect tab.count(css(".clamp-chip")) == 2
+}

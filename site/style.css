@@ -110,7 +110,8 @@ aside {
   display: flex;
   flex-direction: column;
   gap: 1.2rem;
-  padding: 1.1rem 1.2rem;
+  padding: 1.1rem 1.2rem 0;
+  scroll-padding-bottom: 4rem;
   overflow-y: auto;
 }
 
@@ -163,6 +164,7 @@ aside h2 {
 }
 
 .slider { display: grid; grid-template-columns: 3rem 1fr 3.4rem; align-items: center; gap: 0.5rem }
+.slider > * { grid-area: auto; margin: 0 }
 .slider input { width: 100%; min-width: 0 }
 .slider b { text-align: end; font-variant-numeric: tabular-nums }
 
@@ -171,8 +173,23 @@ aside h2 {
 .tally dt { font-size: 0.8rem }
 .tally dd { margin: 0; font-size: 1.25rem; font-weight: 700; font-variant-numeric: tabular-nums }
 
-aside footer { margin-top: auto }
+aside footer { position: sticky; bottom: 0; margin-top: auto; padding: 0.6rem 0; background: var(--paper) }
 
 .help { width: min(46rem, 94vw); max-width: none }
 .help .columns { --column-width: 16rem; --gap: 2rem }
 .help h3, .help p { margin: 0 0 0.7rem }
+
+/* On a phone the stage stays in view, and the panel scrolls beneath it with the clamps first. */
+@media (max-width: 900px) and (orientation: portrait) {
+  main { grid-template: 58dvh minmax(0, 1fr) / minmax(0, 1fr) }
+  h1 { inset: 0.7rem auto auto 0.8rem; font-size: 1.1rem }
+  .clamps { order: -1 }
+}
+
+@media (max-width: 900px) {
+  .gauges { inset: 0.5rem 0.5rem auto auto; gap: 0.3rem; width: 12.5rem; padding: 0.4rem 0.7rem 0.6rem }
+  .gauges, .coach { font-size: 0.82rem }
+  .coach { inset: auto 0.5rem 0.5rem; gap: 0.7rem; padding: 0.45rem 0.8rem }
+  .grip { flex-basis: 3.5rem; width: 3.5rem }
+  .victory { inset: auto auto 0.6rem 50%; translate: -50% 0; padding: 0.8rem 1rem }
+}

@@ -26,9 +26,16 @@ view Page() {
       <ShapePanel/>
       <Tally/>
       <footer>
-        <button class="primary" on.click={session.show_me()}><Icon name={icons.play}/>"Show me"</button>
+        <button class="primary" on.click={session.show_me()}>
+          <Icon name={icons.play}/>"Show me"
+        </button>
         <button on.click={session.start(session.bout.bag)}>"Start over"</button>
-        <button class="ghost icon end" aria-label="Sound" aria-pressed={fanfare.is_sound_on} on.click={fanfare.toggle_sound()}>
+        <button
+          class="ghost icon end"
+          aria-label="Sound"
+          aria-pressed={fanfare.is_sound_on}
+          on.click={fanfare.toggle_sound()}
+        >
           <Icon name={if fanfare.is_sound_on { icons.volume_2 } else { icons.volume_x }}/>
         </button>
         <Help/>

@@ -29,7 +29,8 @@ pub view ClampPanel() {
       </div>
     } else {
       <p class="muted">
-        "There are none on the wire. Each one can be dragged, twisted and rolled."
+        "It came out of its bag in two seconds. To get it back in, clamp two sides of the hoop, "
+        "bring them together, and twist or roll one until the wire buckles."
       </p>
     }
   </section>

@@ -31,3 +31,25 @@ test "half a turn of each clamp does as well as a full turn of one" {
   bout.play(:aim(:red, Pose { position: vector(-0.9, 0.6, 0.0), twist: 180.0.to_radians() }))
   expect advice_after(edit bout, 0.66, 180.0) == :carry
 }
+
+test "after a burst, the same fold works again without starting over" {
+  set_time_limit(2m)
+  var bout = Bout(:holdall)
+  bout.play(:clamp(24))
+  bout.play(:clamp(0))
+  for twist in [0.0, 360.0] { _ = advice_after(edit bout, 0.66, twist) }
+  (keeps_red, keeps_blue) = each((false, false), (true, false), (false, true))
+  if not keeps_red { bout.play(:release(:red)) }
+  if not keeps_blue { bout.play(:release(:blue)) }
+  _ = bout.advance(5000)
+
+  while bout.tent.marked_spot() is some(spot) { bout.play(:clamp(spot)) }
+  red = copy bout.tent.clamps.on_wire.get(:red)?.goal.position else panic("red is on")
+  blue = copy bout.tent.clamps.on_wire.get(:blue)?.goal.position else panic("blue is on")
+  position = red + (blue - red).normalize_or_zero() * 0.66
+  for (degrees, advice) in [(0.0, Advice.keep_twisting), (360.0, :carry)] {
+    bout.play(:aim(:blue, Pose { position, twist: degrees.to_radians() }))
+    expect bout.advance(5000) == []
+    expect advice_for(bout) == advice
+  }
+}

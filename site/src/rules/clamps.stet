@@ -45,6 +45,10 @@ pub spec fn released_only(color: Color, before: Clamps, after: Clamps) -> Bool {
     }
 }
 
+pub fn Clamps.take_fresh_hold(edit self, color: Color, wire: Wire) {
+  if edit @on_wire.get(color) is some(clamp) { clamp = Clamp(wire, clamp.spot) }
+}
+
 pub fn Clamps.aim(edit self, color: Color, goal: Pose) {
   if edit @on_wire.get(color) is some(clamp) { clamp.goal = goal }
 }

@@ -40,15 +40,17 @@ pub fn Tent.thrown_from(self, center: Vector) -> Tent {
 
 pub fn Tent.clamp(edit self, spot: Spot) -> Color? {
   color = try @clamps.attach(@wire, spot)
-  if @clamps.on_wire.size == 2 { @lift_off_ground() }
+  if @clamps.on_wire.size == 2 { @begin_fold() }
   color
 }
 
-fn Tent.lift_off_ground(edit self) {
+// A fold begins with the second clamp. The first may still be turned from the last fold, so both
+// take a fresh hold, from which their turns are counted. Then they lift the tent off the ground.
+fn Tent.begin_fold(edit self) {
   for color in Color.all {
-    goal = @clamps.on_wire.get(color)?.goal else continue
-    lift = up * max(0.0, working_height - goal.position.y)
-    @aim(color, Pose { ..goal, position: goal.position + lift })
+    @clamps.take_fresh_hold(color, @wire)
+    position = @clamps.on_wire.get(color)?.goal.position else continue
+    @aim(color, Pose { position: position + up * max(0.0, working_height - position.y) })
   }
 }
 

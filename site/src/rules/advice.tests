@@ -53,3 +53,11 @@ test "after a burst, the same fold works again without starting over" {
     expect advice_for(bout) == advice
   }
 }
+
+test "squeezing the tent toward the bag doesn't count as offering it" {
+  var bout = Bout(:hamper)
+  bout.play(:clamp(24))
+  bout.play(:clamp(0))
+  bout.play(:aim(:red, Pose { position: vector(0.3, 0.6, 0.0) }))
+  expect bout.advance(2000) == [] and advice_for(bout) == :keep_twisting
+}

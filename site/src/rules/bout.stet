@@ -86,7 +86,7 @@ pub fn Bout.is_at_bag(self) -> Bool {
 }
 
 // How far apart the tent's center and the bag's are, when their rims are about touching.
-fn Bout.rim_distance(self) -> F64 { @bag.radius() + min(F64(@extent.width) / 200.0, 0.8) }
+fn Bout.rim_distance(self) -> F64 { @bag.radius() + min(F64(@extent.width) / 200.0, 0.6) }
 
 // The tent can be carried up to the bag, but not through it.
 fn Bout.stopping_at_bag(self, offset: Vector) -> Vector {

@@ -96,8 +96,28 @@ fn wrench(edit tent: Tent, edit dice: random.Rng) {
   tent.aim(color, Pose { position, roll, twist })
 }
 
+// How many times the stripe winds round the wire, as twist plus writhe. It starts at 0, and would
+// jump by 2 if the wire ever passed through itself.
+fn linking_number(wire: Wire) -> F64 {
+  pieces = spots.flat_map(spot => {
+    whole = wire.hoop.segment(spot)
+    List.filled_by(6, i => (whole.at((F64(i) + 0.5) / 6.0), whole.span() / 6.0))
+  })
+
+  var angle = spots.sum(spot => spring.twist(wire.frames[spot], wire.frames[hoop.next(spot)]))
+  for i, (a, along_a) in pieces {
+    for (b, along_b) in pieces[..i] {
+      angle += along_a.cross(along_b).dot(a - b) / (a - b).length().powi(3)
+    }
+  }
+
+  angle / tau
+}
+
 fn expect_sound(tent: Tent) {
+  expect linking_number(tent.wire).abs() < 0.1
   for spot in 0..segment_count {
+    expect tent.wire.frames[spot].tangent.dot(tent.wire.frames[hoop.next(spot)].tangent) > 0.0
     a = tent.wire.hoop.segment(spot)
     expect a.span().length().is_near(segment_length, 0.1 * segment_length)
     for other in 0..spot {
@@ -109,7 +129,7 @@ fn expect_sound(tent: Tent) {
 }
 
 // A run takes seconds, which is too long for thousands of generated inputs.
-test "however it's wrenched, the wire keeps its length, and opens when it's let go" {
+test "however it's wrenched, the wire stays sound, and opens when it's let go" {
   set_time_limit(5m)
   var tent = Tent(), dice = random.new(each(0..12))
   for _ in 0..5 {

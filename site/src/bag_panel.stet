@@ -54,12 +54,12 @@ view Gauge(label: Str, size: Int, limit: Int, full: Int) {
 }
 
 pub view Victory() {
-  bag = session.bout.bag
+  (bag, extent, seconds) = (session.bout.bag, session.bout.extent, session.bout.seconds)
 
   <div class="victory">
     <h2>"Zipped!"</h2>
     <p role="status">
-      "{session.bout.extent.width} cm wide and {session.bout.extent.thickness} cm thick, in {session.bout.seconds.to_fixed(1)} s."
+      "{extent.width} cm wide and {extent.thickness} cm thick, in {seconds.to_fixed(1)} s."
     </p>
     <div class="row">
       if session.had_help {

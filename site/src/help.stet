@@ -7,16 +7,27 @@ import ./keyboard
 pub view Help() {
   var is_open = false
 
-  <button class="ghost icon" aria-label="How to play" on.click={@is_open = true}><Icon name={icons.info}/></button>
+  <button class="ghost icon" aria-label="How to play" on.click={@is_open = true}>
+    <Icon name={icons.info}/>
+  </button>
   if @is_open {
     <dialog.Dialog class="help" aria-label="Controls" on.close={@is_open = false}>
       <div class="columns">
         <div>
           <h3>"Mouse or finger"</h3>
           <p><b>"Tap the wire"</b>" to clamp it, or drag it to pull by hand."</p>
-          <p><b>"Drag a clamp"</b>" to move it, with Shift for up and down. Double-tap it to release it."</p>
-          <p><b>"The wheel"</b>" twists the selected clamp like a doorknob. With Shift, it rolls it about the wire."</p>
-          <p><b>"Drag the skin"</b>" to carry the tent, clamps and all. The tighter it's wound, the slower you have to go."</p>
+          <p>
+            <b>"Drag a clamp"</b>
+            " to move it, with Shift for up and down. Double-tap it to release it."
+          </p>
+          <p>
+            <b>"The wheel"</b>
+            " twists the selected clamp like a doorknob. With Shift, it rolls it about the wire."
+          </p>
+          <p>
+            <b>"Drag the skin"</b>
+            " to carry the tent, clamps and all. The tighter it's wound, the slower you have to go."
+          </p>
           <p><b>"Drag the grass"</b>" to look around, and pinch to zoom."</p>
         </div>
         <div>

@@ -101,7 +101,10 @@ fn front_spot() -> Spot {
 fn travel(grab: Grab, event: PointerEvent, point: Vector) -> Vector {
   camera = viewpoint.camera
   if event.shift {
-    return up * ((grab.y - event.y) / camera.project(point).scale)
+    pixels_a_centimeter = camera.project(point).y - camera.project(point + up * 0.01).y
+
+    // From overhead a rise hardly shows, and keeping up with the pointer would fling the point.
+    return up * (0.01 * (grab.y - event.y) / max(pixels_a_centimeter, 0.6))
   }
 
   camera.point_under(event.x, event.y, point.y) - camera.point_under(grab.x, grab.y, point.y)
@@ -137,7 +140,8 @@ task drop_on_blur {
   }
 }
 
-// The wheel twists the selected clamp, or with Shift rolls it. With Ctrl or by a pinch, it zooms.
+// The wheel twists the selected clamp, and rolls it if it goes sideways or Shift is held.
+// With Ctrl, which is how a trackpad reports a pinch, it zooms.
 pub fn scroll(event: PointerEvent) {
   if event.ctrl {
     event.prevent_default()
@@ -145,6 +149,7 @@ pub fn scroll(event: PointerEvent) {
   } else if session.selected is some(color) {
     event.prevent_default()
     angle = ((event.dx + event.dy) * 0.15).to_radians()
-    if event.shift { session.nudge(color, roll: angle) } else { session.nudge(color, twist: angle) }
+    is_roll = event.shift or event.dx.abs() > 2.0 * event.dy.abs()
+    if is_roll { session.nudge(color, roll: angle) } else { session.nudge(color, twist: angle) }
   }
 }

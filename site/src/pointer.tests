@@ -55,3 +55,27 @@ test "a drag on the grass turns the view" {
   expect tab.color_at(css("#scene"), pixel.x, pixel.y).r == 224
   expect not shows_red_clamp(tab, red_place)
 }
+
+test "a second finger neither steals a drag nor ends it" {
+  tab = open_page()
+  clamp_both_sides(tab)
+  (red, blue) = (pixel_of(tab, red_place), pixel_of(tab, blue_place))
+  goal = pixel_of(tab, vector(0.3, 0.6, 0.0))
+  tab.finger_down(css("#scene"), blue.x, blue.y)
+  tab.finger_down(css("#scene"), red.x, red.y, finger: 2)
+  tab.finger_move(css("#scene"), red.x, red.y + 80.0, finger: 2)
+  tab.finger_up(finger: 2)
+  tab.finger_move(css("#scene"), goal.x, goal.y)
+  wait(700ms)
+  expect shows_red_clamp(tab, red_place) and shows_blue_clamp(tab, vector(0.3, 0.6, 0.0))
+}
+
+test "a drag with Shift raises a clamp, and a sideways scroll rolls it" {
+  tab = open_page()
+  clamp_both_sides(tab)
+  tab.key_down("shift")
+  hold_and_move(tab, blue_place, vector(0.9, 0.9, 0.0), 3)
+  tab.pointer_up()
+  tab.scroll_by(css("#scene"), 200.0, 0.0)
+  expect tab.texts(css(".slider b")) == ["0°", "30°", "90 cm"]
+}

@@ -50,7 +50,8 @@ fn paint_ground_marks(brush: Brush, bout: Bout, web: [Vector]) {
 
 fn paint_tent_and_bag(brush: Brush, bout: Bout, web: [Vector]) {
   from_bag = bout.tent.wire.hoop.center() - bag.position
-  is_behind_bag = from_bag.y < bout.bag.height() and across(from_bag, up).dot(brush.camera.forward) > 0.0
+  is_behind_bag =
+    from_bag.y < bout.bag.height() and across(from_bag, up).dot(brush.camera.forward) > 0.0
   if is_behind_bag { paint_tent(brush, web, bout.tent.wire) }
   paint_bag_back(brush, bout.bag)
   paint_bag_front(brush, bout.bag, 0.0)

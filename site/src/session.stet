@@ -24,6 +24,7 @@ pub var demonstration: Lesson? = none
 pub var had_help = false
 
 pub live shape = shape_of(@bout.tent.wire, @bout.extent)
+
 pub live colors_in_use = if @bout.is_packed {
   []
 } else {
@@ -41,6 +42,7 @@ pub live selected = if @colors_in_use.has(@last_touched) {
 }
 
 pub fn start(bag: Bag) { begin(Bout(bag)) }
+
 pub fn show_me() {
   start(@bout.bag)
   @demonstration = Lesson()

@@ -66,7 +66,11 @@ fn paint_staves(brush: Brush, bag: Bag, is_near: Bool) {
     color = if is_near { cloth.lit(outward) } else { cloth.lit(-outward) * 0.62 }
     brush.fill([left, right, right + rise, left + rise], color.css())
     for level in [0.12, 0.84] {
-      brush.line([left + rise * level, right + rise * level], (color * 0.78).css(), 0.03 * bag.height())
+      brush.line(
+        [left + rise * level, right + rise * level],
+        (color * 0.78).css(),
+        0.03 * bag.height(),
+      )
     }
 
     if is_near { brush.line([left + rise, right + rise], trim, 0.022) }

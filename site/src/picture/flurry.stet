@@ -9,9 +9,9 @@ import ./brush { Brush, circle, on_circle }
 pub const flurry_seconds = 1.5
 
 pub table Occasion | word: Str | scrap_count: Int {
-  burst | "FWOOMP!" | 70
-  slip | "ping!" | 8
-  packed | "zzzip!" | 90
+  burst            | "FWOOMP!" | 70
+  slip             | "ping!"   | 8
+  packed           | "zzzip!"  | 90
 }
 
 pub data Flurry { occasion: Occasion, center: Vector, age: F64 = 0.0 }
@@ -61,7 +61,10 @@ fn paint_word(brush: Brush, flurry: Flurry) {
 
   // The word is kept on the canvas, wherever the tent is.
   margin = 0.55 * pen.measure_text(word).width
-  (x, y) = (max(margin, min(pixel.x, brush.camera.width - margin)), max(pixel.y, 0.25 * brush.camera.height))
+  (x, y) = (
+    max(margin, min(pixel.x, brush.camera.width - margin)),
+    max(pixel.y, 0.25 * brush.camera.height),
+  )
   pen.stroke_text(word, x, y)
   pen.fill_style = "#fff6de"
   pen.fill_text(word, x, y)

@@ -15,17 +15,9 @@ const clamp_reach = 22.0
 const tent_reach = 0.13
 
 pub fn target_at(tent: Tent, web: [Vector], camera: Camera, x: F64, y: F64) -> Target? {
-  var nearest: Target? = none, least = clamp_reach
-  for color, clamp in tent.clamps.on_wire {
-    to_jaw = camera.project(clamp.pose.position).distance_to(x, y)
-    to_handle = camera.project(handle_of(clamp)).distance_to(x, y)
-    if min(to_jaw, to_handle) < least {
-      nearest = :clamp(color)
-      least = min(to_jaw, to_handle)
-    }
-  }
+  if clamp_at(tent, camera, x, y) is some(color) { return :clamp(color) }
 
-  if nearest is not none { return nearest }
+  // A press near the marked spot snaps to it, so that the first two clamps end up exactly opposite.
   if tent.marked_spot() is some(spot)
       and camera.project(tent.wire.hoop.point(spot)).distance_to(x, y) < clamp_reach {
     return :wire(spot)
@@ -34,6 +26,21 @@ pub fn target_at(tent: Tent, web: [Vector], camera: Camera, x: F64, y: F64) -> T
   closest = try spots.min_by(spot => miss(camera, tent.wire.hoop.point(spot), x, y))
   if miss(camera, tent.wire.hoop.point(closest), x, y) < tent_reach { return :wire(closest) }
   if web.any(knot => miss(camera, knot, x, y) < tent_reach) { :skin } else { none }
+}
+
+fn clamp_at(tent: Tent, camera: Camera, x: F64, y: F64) -> Color? {
+  var nearest: Color? = none, least = clamp_reach
+  for color, clamp in tent.clamps.on_wire {
+    for part in [clamp.pose.position, handle_of(clamp)] {
+      pixels = camera.project(part).distance_to(x, y)
+      if pixels < least {
+        nearest = color
+        least = pixels
+      }
+    }
+  }
+
+  nearest
 }
 
 // How many meters to the side of a point the pointer is.

@@ -15,7 +15,7 @@ pub type Advice =
   | too_thick
 
 pub table words_for(advice: Advice) -> Str {
-  :first_clamp   => "Tap the wire at the white ring to clamp it. Or drag the wire, and feel it spring."
+  :first_clamp   => "Tap the wire at the white ring to clamp it. Or pull it, and feel it spring."
   :second_clamp  => "Now clamp the far side, at the white ring."
   :bring_closer  => "Drag one clamp slowly toward the other."
   :keep_twisting => "Twist a clamp, with the slider or the wheel. A full turn makes coils."

@@ -79,7 +79,7 @@ pub fn Bout.unzipped(self) -> Bout {
   Bout { extent: measure(tent.wire.hoop), tent, bag: @bag }
 }
 
-// Only a tent that's clamped can be offered to the bag. A loose one would leap straight out.
+// Only a tent in two clamps or more can be offered. A loose one would leap straight out.
 pub fn Bout.is_at_bag(self) -> Bool {
   not @tent.is_loose()
     and across(@tent.wire.hoop.center() - bag.position, up).length() <= @rim_distance() + 0.1

@@ -17,7 +17,9 @@ pub fn Clamps.new() -> Clamps { Clamps {} }
 pub fn Clamps.holds(self, spot: Spot) -> Bool { @on_wire.any((_, clamp) => clamp.spot == spot) }
 
 // How much hold the loosest clamp has left, from 1 down to 0.
-pub fn Clamps.grip(self) -> F64 { 1.0 - (@on_wire.values().map(clamp => clamp.slip).max() else 0.0) }
+pub fn Clamps.grip(self) -> F64 {
+  1.0 - (@on_wire.values().map(clamp => clamp.slip).max() else 0.0)
+}
 
 // Returns the color that was used, or none if the point is taken or there's no clamp left.
 pub fn Clamps.attach(edit self, wire: Wire, spot: Spot) -> Color? {

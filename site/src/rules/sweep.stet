@@ -136,6 +136,8 @@ proof fn lead_is_distance(a: Vector, b: Vector, facing: Vector) {
   claim are_apart(a, b)
 
   prove facing.dot(b - a) >= 0.0069
+
+  // Three coordinates of 2 mm each couldn't add up to such a lead.
   prove if is_within(b - a, 0.002) { facing.dot(b - a) <= 0.0061 }
 }
 

@@ -100,7 +100,10 @@ pub fn Tent.let_go(edit self) { @hand = none }
 
 // It takes two clamps to hold the tent in any shape.
 pub fn Tent.is_loose(self) -> Bool { @clamps.on_wire.size < 2 }
-pub fn Tent.is_wound_up(self) -> Bool { not @is_loose() and @wire.stored_energy() > bursting_energy }
+
+pub fn Tent.is_wound_up(self) -> Bool {
+  not @is_loose() and @wire.stored_energy() > bursting_energy
+}
 
 fn within_reach(point: Vector) -> Vector {
   limited(across(point, up), furthest_reach) + up * point.y.clamp(wire_radius, highest_reach)

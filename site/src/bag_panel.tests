@@ -52,3 +52,11 @@ test "a figure eight is refused by the holdall, but will do for the hamper" {
   wait(100ms)
   expect tab.texts(css(".reading")) == ["183 / 95 cm", "3 / 45 cm"]
 }
+
+test "a gauge's bar and its mark are measured out to the same scale" {
+  tab = open_page()
+  bar = tab.bounding_boxes(css(".gauge .bar"))[0]
+  centimeter = bar.width / 250.0
+  expect (tab.bounding_boxes(css(".gauge .bar div"))[0].width / centimeter).is_near(183.0, 2.5)
+  expect ((tab.bounding_boxes(css(".gauge .bar i"))[0].x - bar.x) / centimeter).is_near(130.0, 2.5)
+}

@@ -142,7 +142,8 @@ aside h2 {
 
 .bags [aria-pressed="true"], .shapes .current { border-color: var(--ink); background: #ffeeb8 }
 
-.shapes { margin: 0; padding: 0; font-size: 0.78rem }
+.bags b { font-size: 0.8rem }
+.shapes { margin: 0; padding: 0; font-size: 0.72rem }
 .shapes svg { width: 3.4rem; fill: none; stroke: #a9a18c; stroke-width: 2.5; stroke-linejoin: round }
 .shapes .made svg { fill: #ffb03a; stroke: var(--ink) }
 

@@ -69,7 +69,7 @@ pub fn paint_gap(brush: Brush, a: Clamp, b: Clamp) {
   centimeters = ((a.pose.position - b.pose.position).length() * 100.0).to_fixed(0)
   label = brush.camera.project((from + to) / 2.0)
   brush.pen.begin_path()
-  brush.pen.round_rect(label.x - 26.0, label.y - 9.0, 52.0, 18.0, 9.0)
+  brush.pen.round_rect(label.x - 30.0, label.y - 9.0, 60.0, 18.0, 9.0)
   brush.pen.fill_style = "#fffaf0e0"
   brush.pen.fill()
   brush.pen.font = "600 12px system-ui, sans-serif"

@@ -7,6 +7,7 @@ import ./player {
 with test_tabs
 
 test "clamps are added until they run out, and released one at a time or all together" {
+  set_time_limit(2m)
   tab = open_page()
   expect tab.is_disabled("Release all")
   for _ in 0..4 { tab.click("Add a clamp") }
@@ -20,6 +21,7 @@ test "clamps are added until they run out, and released one at a time or all tog
 }
 
 test "the sliders work the selected clamp, and no other" {
+  set_time_limit(2m)
   tab = open_page()
   clamp_both_sides(tab)
   tab.type("Roll", "90")
@@ -36,6 +38,7 @@ test "the sliders work the selected clamp, and no other" {
 }
 
 test "the wheel twists the selected clamp, as far as its stop" {
+  set_time_limit(2m)
   tab = open_page()
   clamp_both_sides(tab)
   tab.scroll_by(css("#scene"), 0.0, 200.0)

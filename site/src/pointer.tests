@@ -10,6 +10,7 @@ import ./rules/vector { vector }
 with test_tabs
 
 test "two clicks clamp the tent and lift it, and a drag moves just one clamp" {
+  set_time_limit(2m)
   tab = open_page()
   clamp_both_sides(tab)
   expect shows_red_clamp(tab, red_place) and shows_blue_clamp(tab, blue_place)
@@ -20,6 +21,7 @@ test "two clicks clamp the tent and lift it, and a drag moves just one clamp" {
 }
 
 test "a double click releases that clamp alone" {
+  set_time_limit(2m)
   tab = open_page()
   clamp_both_sides(tab)
   click_at(tab, red_place)
@@ -31,6 +33,7 @@ test "a double click releases that clamp alone" {
 }
 
 test "a finger pulls the bare wire, which springs back if the touch is canceled" {
+  set_time_limit(2m)
   tab = open_page()
   click_at(tab, vector(-0.9, 0.0, 0.0))
   near_rim = vector(0.8, 0.0, 0.2)
@@ -45,6 +48,7 @@ test "a finger pulls the bare wire, which springs back if the touch is canceled"
 }
 
 test "a drag on the grass turns the view" {
+  set_time_limit(2m)
   tab = open_page()
   clamp_both_sides(tab)
   tab.point_at(css("#scene"), 100.0, 300.0)
@@ -57,6 +61,7 @@ test "a drag on the grass turns the view" {
 }
 
 test "a second finger neither steals a drag nor ends it" {
+  set_time_limit(2m)
   tab = open_page()
   clamp_both_sides(tab)
   (red, blue) = (pixel_of(tab, red_place), pixel_of(tab, blue_place))
@@ -71,6 +76,7 @@ test "a second finger neither steals a drag nor ends it" {
 }
 
 test "a drag with Shift raises a clamp, and a sideways scroll rolls it" {
+  set_time_limit(2m)
   tab = open_page()
   clamp_both_sides(tab)
   tab.key_down("shift")

@@ -1,5 +1,6 @@
 import math { tau }
 
+import ./tent { wait }
 import ./vector { vector }
 
 fn coiled_for(chosen: Bag, gap: F64) -> Bout {
@@ -44,6 +45,21 @@ test "loose coils go in the holdall, but stop at the rim of the smallest bag" {
   ease_to_bag(edit bout)
   expect bout.is_at_bag() and bout.is_packed == (chosen == :holdall)
   expect across(bout.tent.wire.hoop.center() - bag.position, up).length() > 0.7
+}
+
+test "an unzipped tent leaps out of its bag, and opens with no stretch or kink on the way" {
+  set_time_limit(2m)
+  var bout = coiled_for(each(Bag.hamper, Bag.holdall, Bag.original), 0.66)
+  ease_to_bag(edit bout)
+  expect bout.is_packed
+
+  rematch = bout.unzipped()
+  expect not rematch.is_packed and rematch.bag == bout.bag and rematch.seconds == 0.0
+  var thrown = copy rematch.tent
+  expect thrown.clamps.on_wire.size == 0
+  expect across(thrown.wire.hoop.center() - bag.position, up).length() < 0.001
+  wait(edit thrown, 5.0)
+  expect thrown.wire.stored_energy() < 1.0
 }
 
 test "the clock starts with the first clamp, and runs on without it" {

@@ -6,8 +6,23 @@ import ./segment { closest_shares }
 import ./spring { segment_length }
 import ./vector { vector }
 
-pub fn wait(edit tent: Tent, seconds: F64) -> ignorable List<Color> {
-  tent.advance((seconds * 1440.0).to_int_clamped())
+// Lets time pass, and looks at the wire after every step. The bend is in degrees, at any one joint.
+pub fn wait(edit tent: Tent, seconds: F64, most_bend: F64 = 90.0) -> ignorable List<Color> {
+  var slipped = List<Color>()
+  for _ in 0..(seconds * 1440.0).to_int_clamped() {
+    slipped += tent.advance(1)
+    expect_no_stretch_or_kink(tent.wire.hoop.joints, most_bend)
+  }
+
+  slipped
+}
+
+fn expect_no_stretch_or_kink(joints: [Vector], most_bend: F64) {
+  for i, joint in joints {
+    (behind, ahead) = (joint - joints[(i + 47) % 48], joints[(i + 1) % 48] - joint)
+    expect ahead.length().is_near(segment_length, 0.1 * segment_length)
+    expect behind.cross(ahead).length().atan2(behind.dot(ahead)).to_degrees() < most_bend
+  }
 }
 
 // The red clamp stays at x = -0.9. The blue one comes in from the far side, and then turns.
@@ -62,6 +77,22 @@ test "coils leap open within half a second, and end as the flat hoop" {
   expect tent.wire.stored_energy() < 0.2
 }
 
+test "a burst leaves the wire sound, whatever its shape and whichever clamp goes first" {
+  set_time_limit(5m)
+  (gap, twist, roll) = each((0.66, 1.0, 0.0), (1.2, 0.7, 0.0), (1.8, 0.0, 1.25))
+  var tent = folded(gap, twist: twist, roll: roll)
+  for color in each([Color.red, :blue], [Color.blue, :red]) {
+    tent.release(color)
+    for _ in 0..10 {
+      wait(edit tent, 0.05)
+      expect_sound(tent)
+    }
+  }
+
+  wait(edit tent, 4.0)
+  expect tent.wire.stored_energy() < 1.0
+}
+
 test "coils can be carried gently, but a jerk shakes them loose" {
   var tent = coiled()
   for _ in 0..10 {
@@ -88,6 +119,10 @@ test "a hand drags the tent, which slides back to its pitch afterward" {
   wait(edit tent, 4.0)
   expect tent.wire.hoop.center().length() < 0.4
 }
+
+// Wrenching can wind the wire between two clamps into a tight curl. At this bend, the far ends of a
+// joint's two segments are still 6 cm apart.
+const tightest_curl = 150.0
 
 fn wrench(edit tent: Tent, edit dice: random.Rng) {
   color = tent.clamp(dice.below(segment_count)) else :red
@@ -134,7 +169,7 @@ test "however it's wrenched, the wire stays sound, and opens when it's let go" {
   var tent = Tent(), dice = random.new(each(0..12))
   for _ in 0..5 {
     wrench(edit tent, edit dice)
-    wait(edit tent, 1.5)
+    wait(edit tent, 1.5, most_bend: tightest_curl)
     expect_sound(tent)
   }
 

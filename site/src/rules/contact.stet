@@ -8,6 +8,11 @@ import ./vector { Vector, across, limited, up, zero }
 const sleeve_width = 0.04
 const sleeve_stiffness = 12_000.0
 
+// A tight curl can squeeze through that padding. The hoop would then refuse every step, for good.
+// So past this depth, the sleeve has a harder core.
+const padding_depth = 0.015
+const core_stiffness = 60_000.0
+
 const ground_stiffness = 8_000.0
 const ground_damping = 8.0
 const ground_friction = 0.3
@@ -30,7 +35,8 @@ fn push_apart(hoop: Hoop, a: Spot, b: Spot, edit forces: [Vector]) {
   squeeze = sleeve_width - gap.length()
   if squeeze <= 0.0 { return }
 
-  push = gap.normalize_or_zero() * (sleeve_stiffness * squeeze)
+  newtons = sleeve_stiffness * squeeze + core_stiffness * max(0.0, squeeze - padding_depth)
+  push = gap.normalize_or_zero() * newtons
   forces[a] -= push * (1.0 - along_a)
   forces[next(a)] -= push * along_a
   forces[b] += push * (1.0 - along_b)

@@ -177,3 +177,22 @@ test "however it's wrenched, the wire stays sound, and opens when it's let go" {
   wait(edit tent, 4.0)
   expect tent.wire.stored_energy() < 1.0
 }
+
+fn wrenched_coils(seed: Int) -> Tent {
+  var tent = coiled(), dice = random.new(seed)
+  for _ in 0..5 {
+    wrench(edit tent, edit dice)
+    wait(edit tent, 1.5, most_bend: tightest_curl)
+  }
+
+  tent
+}
+
+test "a curl that pinches itself doesn't freeze the wire" {
+  set_time_limit(2m)
+  var tent = wrenched_coils(364)
+  for color in Color.all { tent.release(color) }
+  pinched = copy tent.wire.hoop
+  wait(edit tent, 0.5, most_bend: tightest_curl)
+  expect spots.any(spot => (tent.wire.hoop.point(spot) - pinched.point(spot)).length() > 0.1)
+}

@@ -5,7 +5,7 @@ import ./clamp { Pose }
 import ./clamps { Clamps, Color }
 import ./hoop { Spot, open_radius, segment_count, spots, wire_radius }
 import ./vector { Vector, across, limited, up }
-import ./wire { Push, Wire }
+import ./wire { Push, Wire, step_seconds }
 
 // Clamps lift the tent to this height, where it has room to buckle.
 const working_height = 0.6
@@ -20,6 +20,9 @@ pub const most_turn = 1.25 * tau
 // A tent that's let go with more joules than this in it bursts, and doesn't just flop.
 const bursting_energy = 20.0
 
+// A loose tent that's still wound up after this many seconds is pushed open harder and harder.
+const patience = 1.5
+
 const hand_stiffness = 300.0
 const hand_damping = 10.0
 const hand_strength = 45.0
@@ -27,7 +30,13 @@ const hand_strength = 45.0
 // A bare hand pulls one point along, and lets it swivel.
 pub data Hand { spot: Spot, goal: Vector }
 
-pub type Tent { pub readonly wire: Wire, pub readonly clamps: Clamps, pub readonly hand: Hand? }
+pub type Tent {
+  pub readonly wire: Wire,
+  pub readonly clamps: Clamps,
+  pub readonly hand: Hand?,
+  // How long it has stayed wound up, though it's free to open.
+  seconds_stuck: F64 = 0.0,
+}
 
 pub fn Tent.new() -> Tent { Tent { wire: Wire.open(), clamps: Clamps(), hand: none } }
 
@@ -113,18 +122,24 @@ fn within_reach(point: Vector) -> Vector {
 pub fn Tent.advance(edit self, steps: Int) -> List<Color> {
   var slipped = List<Color>()
   for _ in 0..steps {
-    var pushes = @clamps.step(@wire, @wire.stored_energy())
-    if @hand is some(hand) {
-      pushes.push(hand.push(@wire))
-    } else if @is_loose() {
-      pushes += unfurling(@wire)
-    }
-
-    @wire.step(pushes)
-    if @clamps.drop_slipped() is some(color) { slipped.push(color) }
+    if @step() is some(color) { slipped.push(color) }
   }
 
   slipped
+}
+
+// Returns the clamp that slipped off, if one did.
+fn Tent.step(edit self) -> Color? {
+  energy = @wire.stored_energy()
+  is_free = @hand is none and @is_loose()
+  is_stuck = is_free and energy > bursting_energy
+  @seconds_stuck = if is_stuck { @seconds_stuck + step_seconds } else { 0.0 }
+
+  var pushes = @clamps.step(@wire, energy)
+  if @hand is some(hand) { pushes.push(hand.push(@wire)) }
+  if is_free { pushes += unfurling(@wire, @seconds_stuck) }
+  @wire.step(pushes)
+  @clamps.drop_slipped()
 }
 
 fn Hand.push(self, wire: Wire) -> Push {
@@ -135,7 +150,8 @@ fn Hand.push(self, wire: Wire) -> Push {
 // Coils can rest on each other just so, and stay shut. So once they're let go, the bunched skin
 // pushes apart points that are a third of the way round from each other. And the pitch is a shallow
 // dish, which a tent that has leapt away slides back into.
-fn unfurling(wire: Wire) -> List<Push> {
+fn unfurling(wire: Wire, seconds_stuck: F64) -> List<Push> {
+  strength = (1.0 + 10.0 * (seconds_stuck - patience)).clamp(1.0, 20.0)
   third = segment_count / 3
   stray = across(wire.hoop.center(), up)
   homeward = limited(limited(stray, 0.1) - stray, 0.5) * 0.2
@@ -143,7 +159,7 @@ fn unfurling(wire: Wire) -> List<Push> {
     here = wire.hoop.point(spot)
     ahead = wire.hoop.point((spot + third) % segment_count)
     behind = wire.hoop.point((spot + 2 * third) % segment_count)
-    Push { spot, force: puff(here - ahead) + puff(here - behind) + homeward }
+    Push { spot, force: (puff(here - ahead) + puff(here - behind)) * strength + homeward }
   })
 }
 

@@ -196,3 +196,12 @@ test "a curl that pinches itself doesn't freeze the wire" {
   wait(edit tent, 0.5, most_bend: tightest_curl)
   expect spots.any(spot => (tent.wire.hoop.point(spot) - pinched.point(spot)).length() > 0.1)
 }
+
+test "a tangle that holds itself shut still opens when it's let go" {
+  set_time_limit(2m)
+  var tent = wrenched_coils(each(76, 104, 346))
+  for color in Color.all { tent.release(color) }
+  wait(edit tent, 8.0, most_bend: tightest_curl)
+  expect tent.wire.stored_energy() < 1.0
+  expect_sound(tent)
+}

@@ -148,19 +148,27 @@ fn Hand.push(self, wire: Wire) -> Push {
 }
 
 // Coils can rest on each other just so, and stay shut. So once they're let go, the bunched skin
-// pushes apart points that are a third of the way round from each other. And the pitch is a shallow
-// dish, which a tent that has leapt away slides back into.
+// pushes apart points that are some way round from each other. And the pitch is a shallow dish,
+// which a tent that has leapt away slides back into.
 fn unfurling(wire: Wire, seconds_stuck: F64) -> List<Push> {
   strength = (1.0 + 10.0 * (seconds_stuck - patience)).clamp(1.0, 20.0)
-  third = segment_count / 3
+  reach = puff_reach(seconds_stuck.to_int_clamped() % 4)
   stray = across(wire.hoop.center(), up)
   homeward = limited(limited(stray, 0.1) - stray, 0.5) * 0.2
   List.filled_by(segment_count, spot => {
     here = wire.hoop.point(spot)
-    ahead = wire.hoop.point((spot + third) % segment_count)
-    behind = wire.hoop.point((spot + 2 * third) % segment_count)
+    ahead = wire.hoop.point((spot + reach) % segment_count)
+    behind = wire.hoop.point((spot + segment_count - reach) % segment_count)
     Push { spot, force: (puff(here - ahead) + puff(here - behind)) * strength + homeward }
   })
+}
+
+// How many segments apart those points are. Any one steady push holds some tangle shut, so a stuck
+// tent gets different ones in turn.
+table puff_reach(second: Int) -> Int {
+  2    => segment_count / 2
+  3    => segment_count / 4
+  else => segment_count / 3
 }
 
 fn puff(gap: Vector) -> Vector {

@@ -127,8 +127,20 @@ const tightest_curl = 150.0
 fn wrench(edit tent: Tent, edit dice: random.Rng) {
   color = tent.clamp(dice.below(segment_count)) else :red
   position = vector(dice.float() - 0.5, dice.float(), dice.float() - 0.5) * 1.4
-  (roll, twist) = ((dice.float() - 0.5) * 3.0 * tau, (dice.float() - 0.5) * 3.0 * tau)
-  tent.aim(color, Pose { position, roll, twist })
+  tent.aim(color, turned_anyhow(position, edit dice))
+}
+
+fn turned_anyhow(position: Vector, edit dice: random.Rng) -> Pose {
+  Pose { position, roll: (dice.float() - 0.5) * 3.0 * tau, twist: (dice.float() - 0.5) * 3.0 * tau }
+}
+
+// Clamps that are side by side all bear on the same few segments.
+fn wrench_side_by_side(edit tent: Tent, edit dice: random.Rng) {
+  for spot in 0..4 { _ = tent.clamp(spot) }
+  for color in Color.all {
+    position = vector(dice.float(), dice.float(), dice.float()) * 0.1 + vector(0.8, 0.6, 0.1)
+    tent.aim(color, turned_anyhow(position, edit dice))
+  }
 }
 
 // How many times the stripe winds round the wire, as twist plus writhe. It starts at 0, and would
@@ -204,4 +216,15 @@ test "a tangle that holds itself shut still opens when it's let go" {
   wait(edit tent, 8.0, most_bend: tightest_curl)
   expect tent.wire.stored_energy() < 1.0
   expect_sound(tent)
+}
+
+test "segments keep their length when a kink snaps through between clamps" {
+  set_time_limit(2m)
+  var tent = Tent(), dice = random.new(each(7, 33, 285, 954))
+  for _ in 0..5 {
+    wrench_side_by_side(edit tent, edit dice)
+    wait(edit tent, 1.5, most_bend: tightest_curl)
+  }
+
+  expect linking_number(tent.wire).abs() < 0.1
 }

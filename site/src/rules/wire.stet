@@ -1,7 +1,7 @@
 // The hoop in motion, as an elastic rod. Its joints have mass, and its segments can spin.
 import ./contact
 import ./hoop { Hoop, Spot, next, previous, segment_count }
-import ./spring { Frame }
+import ./spring { Frame, segment_length }
 import ./vector { Vector, across, up, zero }
 
 // The wire is stiff, so a longer step than this would blow up.
@@ -17,6 +17,9 @@ const spin_drag = 30.0
 
 // Neighboring joints drag on each other, which calms ripples and leaves large motions alone.
 const ripple_drag = 120.0
+
+// A segment comes up against a stop when it has stretched or shrunk by this much.
+const most_give = 0.07 * segment_length
 
 // What something outside does to one segment.
 pub data Push { spot: Spot, force: Vector, torque: Vector = zero }
@@ -77,6 +80,11 @@ pub fn Wire.step(edit self, pushes: [Push]) {
     @spins[i] += spin_up * step_seconds
   }
 
+  // Stopping one segment jolts its neighbors, which may then need stopping too.
+  for _ in 0..8 {
+    if not @stop_stretching() { break }
+  }
+
   proposal = List.filled_by(segment_count, i => @hoop.joints[i] + @velocities[i] * step_seconds)
   if @hoop.move_to(proposal) {
     @turn_frames()
@@ -85,6 +93,27 @@ pub fn Wire.step(edit self, pushes: [Push]) {
     @velocities.fill(zero)
     @spins.fill(0.0)
   }
+}
+
+// A kink that snaps through hits harder than the springs can take, and stiffer ones would need a
+// shorter step. So this takes away any speed that would carry a segment past its stop, and returns
+// whether there was any.
+fn Wire.stop_stretching(edit self) -> Bool {
+  var has_braked = false
+  for spot in 0..segment_count {
+    growth = (@velocities[next(spot)] - @velocities[spot]) * step_seconds
+    span = @hoop.segment(spot).span() + growth
+    stretch = span.length() - segment_length
+    if stretch.abs() <= most_give { continue }
+
+    excess = stretch - stretch.clamp(-most_give, most_give)
+    braking = span.normalize_or_zero() * (excess / 2.0 / step_seconds)
+    @velocities[spot] += braking
+    @velocities[next(spot)] -= braking
+    has_braked = true
+  }
+
+  has_braked
 }
 
 // The force on each joint, and the torque on each segment.

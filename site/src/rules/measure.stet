@@ -1,6 +1,6 @@
 // The tape measure.
+import ./fitting { thinnest_axis }
 import ./hoop { Hoop, wire_radius }
-import ./vector { Vector, up, zero }
 
 // In whole centimeters, so that the bag goes by the very numbers that the player is shown.
 pub data Extent { width: Int, thickness: Int }
@@ -10,7 +10,7 @@ pub data Extent { width: Int, thickness: Int }
 pub fn measure(hoop: Hoop) -> Extent {
   claim is_inside(hoop, result)
 
-  axis = thinnest_axis(hoop)
+  axis = thinnest_axis(hoop.joints)
   var width = 0, thickness = 0
   for a in hoop.joints {
     for b in hoop.joints {
@@ -27,7 +27,7 @@ pub spec fn is_inside(hoop: Hoop, extent: Extent) -> Bool {
   every a in hoop.joints {
     every b in hoop.joints {
       centimeters((b - a).length()) <= extent.width
-        and centimeters((b - a).dot(thinnest_axis(hoop))) <= extent.thickness
+        and centimeters((b - a).dot(thinnest_axis(hoop.joints))) <= extent.thickness
     }
   }
 }
@@ -37,26 +37,4 @@ fn centimeters(meters: F64) -> Int {
   claim if 0.0 <= meters <= 1000.0 { 2.999 <= F64(result) - meters * 100.0 <= 4.001 }
 
   ((meters + 2.0 * wire_radius) * 100.0).ceil().to_int_clamped(0, 1_000_000)
-}
-
-// The unit direction in which the joints spread least.
-pub fn thinnest_axis(hoop: Hoop) -> Vector {
-  center = hoop.center()
-  var x = zero, y = zero, z = zero
-  for joint in hoop.joints {
-    offset = joint - center
-    x += offset * offset.x
-    y += offset * offset.y
-    z += offset * offset.z
-  }
-
-  // These are the columns of the spread's inverse, up to a factor. Applying that again and again
-  // swings a vector round to the direction of least spread.
-  columns = [y.cross(z), z.cross(x), x.cross(y)]
-  var axis = columns.max_by(column => column.length_squared()) else up
-  for _ in 0..16 {
-    axis = (columns[0] * axis.x + columns[1] * axis.y + columns[2] * axis.z).normalize() else up
-  }
-
-  axis
 }

@@ -1,4 +1,7 @@
-import ./vector { between, turned, vector }
+import random
+
+import ./tent { folded, wrench }
+import ./vector { Vector, between, turned, vector }
 
 // The open hoop, eased into the shape that `place` gives each joint.
 pub fn reshaped(place: fn(Vector) -> Vector) -> Hoop {
@@ -32,4 +35,50 @@ test "a saddle's thickness is from its dips to its peaks" {
 test "an oval's width is its long way across" {
   // The furthest joints are about 2 × 1.2 × 0.9 × cos 3.75° apart, which is 215.6 cm.
   expect measure(reshaped(joint => vector(joint.x * 0.3, 0.0, joint.z * 1.2))).width == 219
+}
+
+// In centimeters, with the wire's girth. The closest boards that hold some points are parallel to
+// two of the lines that join them, so this tries every two.
+fn least_thickness(joints: [Vector]) -> F64 {
+  var lines = List<Vector>(), least = 1000.0
+  for i, joint in joints { lines += joints[..i].map(other => other - joint) }
+  for i, line in lines {
+    for other in lines[..i] {
+      facing = line.cross(other).normalize() else continue
+      var low = 1000.0, high = -1000.0
+      for joint in joints {
+        low = min(low, joint.dot(facing))
+        high = max(high, joint.dot(facing))
+        if high - low > least { break }
+      }
+
+      least = min(least, high - low)
+    }
+  }
+
+  least * 100.0 + 3.0
+}
+
+// A reading is rounded up, and may be a millimeter over before that.
+fn expect_snug(hoop: Hoop) {
+  expect -1e-6 <= F64(measure(hoop).thickness) - least_thickness(hoop.joints) < 1.1
+}
+
+test "a lopsided figure eight is measured between the closest boards that hold it" {
+  hoop = folded(0.8, twist: 260.0 / 360.0).wire.hoop
+  expect_snug(hoop)
+
+  // Along the direction in which its joints spread least, it's 84 cm, and too thick for the hamper.
+  expect measure(hoop).thickness <= 75
+}
+
+test "a tent is measured snugly, however it's folded and then wrenched" {
+  set_time_limit(5m)
+  var dice = random.new(each(0..8))
+  var tent = folded(0.7 + 0.6 * dice.float(), twist: dice.float())
+  for _ in 0..4 {
+    expect_snug(tent.wire.hoop)
+    wrench(edit tent, edit dice)
+    _ = tent.advance(1000)
+  }
 }

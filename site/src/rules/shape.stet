@@ -1,9 +1,9 @@
-// Puts a name to the way that the hoop has buckled, by looking along its thinnest axis.
+// Puts a name to the way that the hoop has buckled, by looking at it face on.
 import math { tau }
 
-import ./hoop { Spot, next, segment_count }
-import ./measure { Extent, thinnest_axis }
-import ./vector { Vector, across }
+import ./hoop { Hoop, Spot, next, segment_count }
+import ./measure { Extent }
+import ./vector { Vector, across, up, zero }
 import ./wire { Wire }
 
 pub table Shape | title: Str {
@@ -16,7 +16,7 @@ pub table Shape | title: Str {
 }
 
 pub fn shape_of(wire: Wire, extent: Extent) -> Shape {
-  (axis, center) = (thinnest_axis(wire.hoop), wire.hoop.center())
+  (axis, center) = (face_on(wire.hoop), wire.hoop.center())
   turns = turns_about(axis, spot => wire.frames[spot].tangent)
   laps = turns_about(axis, spot => wire.hoop.point(spot) - center)
   classify(turns, laps, wire.stored_energy().to_int_clamped(), extent.thickness > 35)
@@ -41,4 +41,26 @@ fn turns_about(axis: Vector, direction_at: fn(Spot) -> Vector) -> Int {
   }
 
   (angle / tau).abs().round().to_int_clamped(0, segment_count)
+}
+
+// The unit direction in which the joints spread least.
+fn face_on(hoop: Hoop) -> Vector {
+  center = hoop.center()
+  var x = zero, y = zero, z = zero
+  for joint in hoop.joints {
+    offset = joint - center
+    x += offset * offset.x
+    y += offset * offset.y
+    z += offset * offset.z
+  }
+
+  // These are the columns of the spread's inverse, up to a factor. Applying that again and again
+  // swings a vector round to the direction of least spread.
+  columns = [y.cross(z), z.cross(x), x.cross(y)]
+  var axis = columns.max_by(column => column.length_squared()) else up
+  for _ in 0..16 {
+    axis = (columns[0] * axis.x + columns[1] * axis.y + columns[2] * axis.z).normalize() else up
+  }
+
+  axis
 }

@@ -124,7 +124,7 @@ test "a hand drags the tent, which slides back to its pitch afterward" {
 // joint's two segments are still 6 cm apart.
 const tightest_curl = 150.0
 
-fn wrench(edit tent: Tent, edit dice: random.Rng) {
+pub fn wrench(edit tent: Tent, edit dice: random.Rng) {
   color = tent.clamp(dice.below(segment_count)) else :red
   position = vector(dice.float() - 0.5, dice.float(), dice.float() - 0.5) * 1.4
   tent.aim(color, turned_anyhow(position, edit dice))

@@ -1,0 +1,73 @@
+// Searches for the way to lay some points in a bag. These only propose, and measure.stet decides.
+import ./vector { Vector, up, vector }
+
+// The search stops once no direction could be thinner by this many meters.
+const thickness_tolerance = 0.001
+
+// The directions from the center of a cube to a square on its surface.
+data Patch { middle: Vector, half_width: Vector, half_height: Vector }
+
+const east = vector(1.0, 0.0, 0.0)
+const south = vector(0.0, 0.0, 1.0)
+
+// The other three faces have the same axes, pointing the other way.
+const cube_faces: List<Patch> = [
+  Patch { middle: up, half_width: east, half_height: south },
+  Patch { middle: east, half_width: south, half_height: up },
+  Patch { middle: south, half_width: up, half_height: east },
+]
+
+// The unit direction along which the points are thinnest. A buckled hoop is thin in several
+// unrelated directions, so this goes on dividing every patch that might hold a better one.
+pub fn thinnest_axis(points: [Vector]) -> Vector {
+  var best = up, least = deepest_chord(points, up).dot(up)
+  var patches = cube_faces
+  while not patches.is_empty() {
+    var smaller = List<Patch>()
+    for patch in patches {
+      axis = patch.middle.normalize_or_zero()
+      chord = deepest_chord(points, axis)
+      if chord.dot(axis) < least {
+        best = axis
+        least = chord.dot(axis)
+      }
+
+      if patch.least_depth(chord) < least - thickness_tolerance { smaller += patch.quarters() }
+    }
+
+    patches = smaller
+  }
+
+  best
+}
+
+// From the point that's furthest back along the axis, to the one that's furthest on.
+fn deepest_chord(points: [Vector], axis: Vector) -> Vector {
+  var back = points[0], front = points[0]
+  for point in points {
+    if point.dot(axis) < back.dot(axis) { back = point }
+    if point.dot(axis) > front.dot(axis) { front = point }
+  }
+
+  front - back
+}
+
+// Along every direction in the patch, the chord's ends are at least this far apart.
+fn Patch.least_depth(self, chord: Vector) -> F64 {
+  var least = chord.length()
+  for corner in @corners() { least = min(least, chord.dot(corner) / corner.length()) }
+  max(0.0, least)
+}
+
+fn Patch.corners(self) -> List<Vector> {
+  (left, right) = (@middle - @half_width, @middle + @half_width)
+  [left - @half_height, left + @half_height, right - @half_height, right + @half_height]
+}
+
+fn Patch.quarters(self) -> List<Patch> {
+  @corners().map(corner => Patch {
+    middle: (@middle + corner) / 2.0,
+    half_width: @half_width / 2.0,
+    half_height: @half_height / 2.0,
+  })
+}

@@ -3,8 +3,9 @@ import browser
 import math { pi, tau }
 
 import ../rules/bag { Bag, position }
-import ../rules/fitting { thinnest_axis }
+import ../rules/fitting { Fitting }
 import ../rules/hoop { Hoop }
+import ../rules/measure { fitting_of }
 import ../rules/vector { Vector, across, between, turned, up }
 import ./brush { Brush, Dye, circle, dye, on_circle, shadow_of }
 
@@ -90,7 +91,7 @@ fn paint_lid(brush: Brush, bag: Bag, closed: F64) {
 
 // Lays the tent flat and lowers it into the bag, without changing its shape.
 pub fn stowed(web: [Vector], hoop: Hoop, bag: Bag, seconds: F64) -> List<Vector> {
-  (center, axis) = (hoop.center(), thinnest_axis(hoop.joints))
+  Fitting { center, axis } = fitting_of(hoop)
   topside = if axis.y < 0.0 { -axis } else { axis }
   hinge = topside.cross(up).normalize() else up
   flown = progress(seconds, 0.0, flight_end)

@@ -4,6 +4,7 @@ import ./clamp { Pose }
 import ./clamps { Color }
 import ./hoop { Spot }
 import ./measure { Extent, is_inside, measure }
+import ./packing
 import ./tent { Tent }
 import ./vector { Vector, across, up, zero }
 import ./wire { step_seconds }
@@ -26,13 +27,14 @@ pub type Bout {
   pub readonly seconds: F64 = 0.0,
 }
   claim @extent == measure(@tent.wire.hoop)
-  // A packed tent's measurements fit the bag, and no part of it sticks out.
+  // A packed tent's measurements fit the bag, and no part of its wire sticks out.
   claim if @is_packed {
     @extent.width <= @bag.width and @extent.thickness <= @bag.thickness
   }
   claim if @is_packed {
     is_inside(@tent.wire.hoop, Extent { width: @bag.width, thickness: @bag.thickness })
   }
+  claim if @is_packed { packing.nothing_sticks_out(@tent.wire.hoop, @bag) }
 
 pub fn Bout.new(chosen: Bag) -> Bout {
   tent = Tent()
@@ -70,6 +72,7 @@ pub fn Bout.advance(edit self, steps: Int) -> List<Color> {
   slipped = @tent.advance(steps)
   @extent = measure(@tent.wire.hoop)
   @is_packed = @is_at_bag() and @bag.accepts(@extent)
+  proof packing.measuring_is_enough(@tent.wire.hoop, @bag)
   slipped
 }
 

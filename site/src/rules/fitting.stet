@@ -1,5 +1,16 @@
 // Searches for the way to lay some points in a bag. These only propose, and measure.stet decides.
-import ./vector { Vector, up, vector }
+import ./vector { Vector, across, between, up, vector }
+
+// Where a drum-shaped bag would be, if it were put round the points.
+pub data Fitting { center: Vector, axis: Vector }
+
+pub fn snuggest_fitting(points: [Vector]) -> Fitting {
+  axis = thinnest_axis(points)
+  depths = points.map(point => point.dot(axis))
+  halfway = ((depths.min() else 0.0) + (depths.max() else 0.0)) / 2.0
+  circle = smallest_circle(points.map(point => across(point, axis)))
+  Fitting { center: circle.center + axis * halfway, axis }
+}
 
 // The search stops once no direction could be thinner by this many meters.
 const thickness_tolerance = 0.001
@@ -19,7 +30,7 @@ const cube_faces: List<Patch> = [
 
 // The unit direction along which the points are thinnest. A buckled hoop is thin in several
 // unrelated directions, so this goes on dividing every patch that might hold a better one.
-pub fn thinnest_axis(points: [Vector]) -> Vector {
+fn thinnest_axis(points: [Vector]) -> Vector {
   var best = up, least = deepest_chord(points, up).dot(up)
   var patches = cube_faces
   while not patches.is_empty() {
@@ -70,4 +81,35 @@ fn Patch.quarters(self) -> List<Patch> {
     half_width: @half_width / 2.0,
     half_height: @half_height / 2.0,
   })
+}
+
+data Circle { center: Vector, radius: F64 }
+
+fn Circle.holds(self, point: Vector) -> Bool { (point - @center).length() <= @radius + 1e-6 }
+
+// The points lie in one plane. One that's outside the smallest circle round the earlier ones has to
+// be on the rim of the next, and three such points settle it.
+fn smallest_circle(points: [Vector]) -> Circle {
+  var circle = Circle { center: points[0], radius: 0.0 }
+  for i, a in points {
+    if circle.holds(a) { continue }
+    circle = Circle { center: a, radius: 0.0 }
+    for j, b in points[..i] {
+      if circle.holds(b) { continue }
+      circle = Circle { center: between(a, b, 0.5), radius: (b - a).length() / 2.0 }
+      for c in points[..j] {
+        if not circle.holds(c) { circle = circle_through(a, b, c) }
+      }
+    }
+  }
+
+  circle
+}
+
+fn circle_through(a: Vector, b: Vector, c: Vector) -> Circle {
+  (to_b, to_c) = (b - a, c - a)
+  normal = to_b.cross(to_c)
+  lean = to_c * to_b.length_squared() - to_b * to_c.length_squared()
+  to_center = lean.cross(normal) / (2.0 * normal.length_squared())
+  Circle { center: a + to_center, radius: to_center.length() }
 }

@@ -37,6 +37,21 @@ test "an oval's width is its long way across" {
   expect measure(reshaped(joint => vector(joint.x * 0.3, 0.0, joint.z * 1.2))).width == 219
 }
 
+// Three joints are its corners, and its sides are 71.5 cm long.
+fn triangle() -> Hoop {
+  corners = [0, 16, 32].map(i => across(Hoop.open().joints[i], up).normalize_or_zero())
+  reshaped(joint => {
+    toward_side = corners.map(corner => -corner.dot(joint)).max() else panic("it has corners")
+    across(joint, up) * (0.715 / 12.0.sqrt() / toward_side)
+  })
+}
+
+test "a triangle needs a wider bag than its longest way across" {
+  // That way is 74.5 cm, with the wire's girth. But its corners are on a circle of 71.5 / sin 60°,
+  // which is 82.6 cm.
+  expect measure(triangle()) == Extent { width: 86, thickness: 3 }
+}
+
 // In centimeters, with the wire's girth. The closest boards that hold some points are parallel to
 // two of the lines that join them, so this tries every two.
 fn least_thickness(joints: [Vector]) -> F64 {
@@ -59,9 +74,30 @@ fn least_thickness(joints: [Vector]) -> F64 {
   least * 100.0 + 3.0
 }
 
+// Likewise. The smallest circle round some points is the largest that any three of them need, and
+// three need more than their longest side only if all their angles are acute.
+fn least_width(joints: [Vector], axis: Vector) -> F64 {
+  var widest = 0.0
+  for i, a in joints {
+    for j, b in joints[..i] {
+      widest = max(widest, (b - a).length())
+      for c in joints[..j] {
+        (ab, bc, ca) = ((b - a).cross(axis), (c - b).cross(axis), (a - c).cross(axis))
+        if ab.dot(bc) < 0.0 and bc.dot(ca) < 0.0 and ca.dot(ab) < 0.0 {
+          widest = max(widest, ab.length() * bc.length() * ca.length() / ab.cross(bc).length())
+        }
+      }
+    }
+  }
+
+  widest * 100.0 + 3.0
+}
+
 // A reading is rounded up, and may be a millimeter over before that.
 fn expect_snug(hoop: Hoop) {
-  expect -1e-6 <= F64(measure(hoop).thickness) - least_thickness(hoop.joints) < 1.1
+  extent = measure(hoop)
+  expect -1e-6 <= F64(extent.thickness) - least_thickness(hoop.joints) < 1.1
+  expect -1e-6 <= F64(extent.width) - least_width(hoop.joints, fitting_of(hoop).axis) < 1.1
 }
 
 test "a lopsided figure eight is measured between the closest boards that hold it" {

@@ -141,7 +141,7 @@ proof fn lead_is_distance(a: Vector, b: Vector, facing: Vector) {
   prove if is_within(b - a, 0.002) { facing.dot(b - a) <= 0.0061 }
 }
 
-spec fn blend(from: F64, to: F64, share: Share) -> F64 { from + (to - from) * share }
+pub spec fn blend(from: F64, to: F64, share: Share) -> F64 { from + (to - from) * share }
 
 proof fn depth_is_linear(from: Vector, to: Vector, facing: Vector, share: Share) {
   require is_within(from, 400.0), is_within(to, 400.0), is_within(facing, 1.01)
@@ -150,7 +150,7 @@ proof fn depth_is_linear(from: Vector, to: Vector, facing: Vector, share: Share)
   claim (depth - blend(facing.dot(from), facing.dot(to), share)).abs() <= 1e-9
 }
 
-proof fn depth_is_between(from: Vector, to: Vector, facing: Vector, share: Share) {
+pub proof fn depth_is_between(from: Vector, to: Vector, facing: Vector, share: Share) {
   require is_within(from, 400.0), is_within(to, 400.0), is_within(facing, 1.01)
 
   spec depth = facing.dot(between(from, to, share))
@@ -161,7 +161,7 @@ proof fn depth_is_between(from: Vector, to: Vector, facing: Vector, share: Share
   blend_is_between(facing.dot(from), facing.dot(to), share)
 }
 
-proof fn blend_is_between(from: F64, to: F64, share: Share) {
+pub proof fn blend_is_between(from: F64, to: F64, share: Share) {
   require from.abs() <= 1e4, to.abs() <= 1e4
   claim min(from, to) - 1e-9 <= blend(from, to, share) <= max(from, to) + 1e-9
 }

@@ -2,7 +2,7 @@
 import ./bag { Bag }
 import ./clamp { Pose }
 import ./clamps { Color }
-import ./hoop { Spot }
+import ./hoop { Spot, is_clean_move, is_clean_trip }
 import ./measure { Extent, is_inside, measure }
 import ./packing
 import ./tent { Tent }
@@ -61,6 +61,7 @@ pub fn Bout.play(edit self, move: Move) {
 
 // Returns the clamps that slipped off.
 pub fn Bout.advance(edit self, steps: Int) -> List<Color> {
+  claim is_clean_trip(old @tent.wire.hoop, @tent.wire.hoop, steps)
   claim if old @is_packed { identical(self, old self) }
   claim if not old @is_packed {
     @is_packed
@@ -78,6 +79,8 @@ pub fn Bout.advance(edit self, steps: Int) -> List<Color> {
 
 // A new bout, which begins with this tent leaping out of its bag.
 pub fn Bout.unzipped(self) -> Bout {
+  claim is_clean_move(@tent.wire.hoop, result.tent.wire.hoop)
+
   tent = @tent.thrown_from(bag.position + up * (@bag.height() + 0.3))
   Bout { extent: measure(tent.wire.hoop), tent, bag: @bag }
 }

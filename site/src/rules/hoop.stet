@@ -33,6 +33,8 @@ pub fn share_a_joint(a: Spot, b: Spot) -> Bool { a == b or next(a) == b or next(
 pub type Hoop { pub readonly joints: List<Vector> }
   claim @joints.size == segment_count
   claim every joint in @joints { is_within(joint, world_limit) }
+  // No hoop touches itself, however it came about.
+  claim never_meets_itself(@joints, @joints)
 
 // A circle that lies on the ground.
 pub fn Hoop.open() -> Hoop {
@@ -42,6 +44,7 @@ pub fn Hoop.open() -> Hoop {
   })
 
   if not is_whole(joints) { panic("the open hoop is outside the world") }
+  if not is_clear(joints, joints) { panic("the open hoop touches itself") }
   Hoop { joints }
 }
 
@@ -65,11 +68,26 @@ pub fn Hoop.center(self) -> Vector {
 // Moves each joint in a straight line to its new place, unless the wire might meet itself.
 pub fn Hoop.move_to(edit self, take joints: List<Vector>) -> Bool {
   claim if result { identical(@joints, old joints) } else { identical(self, old self) }
-  claim if result { never_meets_itself(old @joints, @joints) }
+  claim is_clean_move(old self, self)
 
   if not is_whole(joints) or not is_clear(@joints, joints) { return false }
   @joints = joints
   true
+}
+
+// The wire never meets itself as each joint travels straight from one hoop to the other.
+pub spec fn is_clean_move(from: Hoop, to: Hoop) -> Bool {
+  opaque
+
+  never_meets_itself(from.joints, to.joints)
+}
+
+// A chain of no more than this many such moves leads from one hoop to the other.
+pub spec fn is_clean_trip(from: Hoop, to: Hoop, moves: Int) -> Bool {
+  identical(from, to)
+    or (moves > 0 and any stop: Hoop {
+      is_clean_trip(from, stop, moves - 1) and is_clean_move(stop, to)
+    })
 }
 
 spec fn never_meets_itself(from: [Vector], to: [Vector]) -> Bool {
@@ -88,7 +106,7 @@ fn is_whole(joints: [Vector]) -> Bool {
 
 fn is_clear(from: [Vector], to: [Vector]) -> Bool {
   proved require is_whole(from), is_whole(to)
-  claim if result { never_meets_itself(from, to) }
+  claim if result { never_meets_itself(from, to) and never_meets_itself(to, to) }
 
   for a in 0..segment_count {
     sweep = sweep_of(from, to, a)

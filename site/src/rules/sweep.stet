@@ -33,6 +33,13 @@ pub spec fn never_meet(a: Sweep, b: Sweep) -> Bool {
   }
 }
 
+// The same, and it would go on holding if both stopped where the step leaves them.
+pub spec fn stay_apart(a: Sweep, b: Sweep) -> Bool {
+  never_meet(a, b) and never_meet(a.stopped(), b.stopped())
+}
+
+spec fn Sweep.stopped(self) -> Sweep { Sweep { before: @after, after: @after } }
+
 spec fn are_apart(a: Vector, b: Vector) -> Bool { not is_within(b - a, 0.002) }
 
 spec fn ends_are_within(piece: Segment, limit: F64) -> Bool {
@@ -44,7 +51,7 @@ spec fn is_in_world(sweep: Sweep) -> Bool {
 }
 
 pub fn has_wall_between(a: Sweep, b: Sweep) -> Bool {
-  claim if result and is_in_world(a) and is_in_world(b) { never_meet(a, b) }
+  claim if result and is_in_world(a) and is_in_world(b) { stay_apart(a, b) }
 
   // The first guess is cheap, and serves unless the two are close.
   wall_fits(a, b, b.after.start - a.after.start) or wall_fits(a, b, shortest_way(a.after, b.after))
@@ -56,10 +63,11 @@ fn shortest_way(from: Segment, to: Segment) -> Vector {
 }
 
 fn wall_fits(a: Sweep, b: Sweep, direction: Vector) -> Bool {
-  claim if result and is_in_world(a) and is_in_world(b) { never_meet(a, b) }
+  claim if result and is_in_world(a) and is_in_world(b) { stay_apart(a, b) }
 
   facing = direction * (1.0 / direction.length())
   proof walled_sweeps_never_meet(a, b, facing)
+  proof walled_sweeps_never_meet(a.stopped(), b.stopped(), facing)
   is_wall(a, b, facing)
 }
 

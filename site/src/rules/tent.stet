@@ -3,7 +3,7 @@ import math { tau }
 
 import ./clamp { Pose }
 import ./clamps { Clamps, Color }
-import ./hoop { Spot, open_radius, segment_count, spots, wire_radius }
+import ./hoop { Spot, is_clean_move, is_clean_trip, open_radius, segment_count, spots, wire_radius }
 import ./vector { Vector, across, limited, up }
 import ./wire { Push, Wire, step_seconds }
 
@@ -42,6 +42,8 @@ pub fn Tent.new() -> Tent { Tent { wire: Wire.open(), clamps: Clamps(), hand: no
 
 // The same wire, thrown toward the pitch with nothing holding it.
 pub fn Tent.thrown_from(self, center: Vector) -> Tent {
+  claim is_clean_move(@wire.hoop, result.wire.hoop)
+
   var wire = @wire
   wire.throw(center - wire.hoop.center(), up - across(center, up) * 1.6)
   Tent { wire, clamps: Clamps(), hand: none }
@@ -120,8 +122,12 @@ fn within_reach(point: Vector) -> Vector {
 
 // Returns the clamps that slipped off.
 pub fn Tent.advance(edit self, steps: Int) -> List<Color> {
+  claim is_clean_trip(old @wire.hoop, @wire.hoop, steps)
+
   var slipped = List<Color>()
-  for _ in 0..steps {
+  for done in 0..steps {
+    invariant is_clean_trip(old @wire.hoop, @wire.hoop, done)
+
     if @step() is some(color) { slipped.push(color) }
   }
 
@@ -130,6 +136,8 @@ pub fn Tent.advance(edit self, steps: Int) -> List<Color> {
 
 // Returns the clamp that slipped off, if one did.
 fn Tent.step(edit self) -> Color? {
+  claim is_clean_move(old @wire.hoop, @wire.hoop)
+
   energy = @wire.stored_energy()
   is_free = @hand is none and @is_loose()
   is_stuck = is_free and energy > bursting_energy

@@ -1,6 +1,6 @@
 // The hoop in motion, as an elastic rod. Its joints have mass, and its segments can spin.
 import ./contact
-import ./hoop { Hoop, Spot, next, previous, segment_count }
+import ./hoop { Hoop, Spot, is_clean_move, next, previous, segment_count }
 import ./spring { Frame, segment_length }
 import ./vector { Vector, across, up, zero }
 
@@ -68,11 +68,15 @@ pub fn Wire.stored_energy(self) -> F64 {
 
 // Moves the whole wire and sets it flying. If the hoop refuses the move, it flies from where it is.
 pub fn Wire.throw(edit self, offset: Vector, velocity: Vector) {
+  claim is_clean_move(old @hoop, @hoop)
+
   @velocities.fill(velocity)
   _ = @hoop.move_to(@hoop.joints.map(joint => joint + offset))
 }
 
 pub fn Wire.step(edit self, pushes: [Push]) {
+  claim is_clean_move(old @hoop, @hoop)
+
   (forces, torques) = @loads(pushes)
   for i in 0..segment_count {
     @velocities[i] += forces[i] * (step_seconds / joint_mass)

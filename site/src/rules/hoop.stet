@@ -2,7 +2,9 @@
 import math { tau }
 
 import ./segment { Segment }
-import ./sweep { Sweep, has_wall_between, never_meet, world_limit }
+import ./sweep {
+  Sweep, has_wall_between, never_fold_flat, never_meet, outer_segments_stop_folding, world_limit,
+}
 import ./vector { Vector, is_within, vector }
 
 pub const segment_count = 48
@@ -98,6 +100,19 @@ spec fn never_meets_itself(from: [Vector], to: [Vector]) -> Bool {
       share_a_joint(a, b) or never_meet(sweep_of(from, to, a), sweep_of(from, to, b))
     }
   }
+}
+
+// Segments that share a joint aren't checked against each other, and don't need to be.
+pub proof fn neighbors_never_fold_flat(from: Hoop, to: Hoop, spot: Spot) {
+  require is_clean_move(from, to)
+
+  spec this = sweep_of(from.joints, to.joints, spot)
+  spec following = sweep_of(from.joints, to.joints, next(spot))
+  claim never_fold_flat(this, following)
+
+  first = sweep_of(from.joints, to.joints, previous(spot))
+  last = sweep_of(from.joints, to.joints, next(next(spot)))
+  outer_segments_stop_folding(first, this, following, last)
 }
 
 fn is_whole(joints: [Vector]) -> Bool {

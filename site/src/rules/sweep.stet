@@ -42,6 +42,20 @@ spec fn Sweep.stopped(self) -> Sweep { Sweep { before: @after, after: @after } }
 
 spec fn are_apart(a: Vector, b: Vector) -> Bool { not is_within(b - a, 0.002) }
 
+// `b` starts where `a` ends. To pass through each other they'd have to fold flat, which would lay
+// the far end of one on the other. At no moment of the step is either within 1 mm of that.
+pub spec fn never_fold_flat(a: Sweep, b: Sweep) -> Bool {
+  opaque
+
+  every time: Share {
+    is_off(a.at(time).start, b.at(time)) and is_off(b.at(time).end, a.at(time))
+  }
+}
+
+spec fn is_off(point: Vector, piece: Segment) -> Bool {
+  every along: Share { not is_within(piece.at(along) - point, 0.001) }
+}
+
 spec fn ends_are_within(piece: Segment, limit: F64) -> Bool {
   is_within(piece.start, limit) and is_within(piece.end, limit)
 }
@@ -101,6 +115,72 @@ proof fn walled_sweeps_never_meet(a: Sweep, b: Sweep, facing: Vector) {
     wall_lasts(a, b, facing, time)
     wall_parts_points(a.at(time), b.at(time), facing, along_a, along_b)
   }
+}
+
+spec fn is_joined(a: Sweep, b: Sweep) -> Bool {
+  identical(a.before.end, b.before.start) and identical(a.after.end, b.after.start)
+}
+
+// Four segments in a row. The far ends of the middle two also belong to the outer two.
+pub proof fn outer_segments_stop_folding(first: Sweep, a: Sweep, b: Sweep, last: Sweep) {
+  require is_in_world(first), is_in_world(a), is_in_world(b), is_in_world(last)
+  require is_joined(first, a), is_joined(b, last)
+  require never_meet(first, b) or never_meet(b, first), never_meet(last, a) or never_meet(a, last)
+  claim never_fold_flat(a, b)
+
+  prove every time: Share {
+    is_off(a.at(time).start, b.at(time)) and is_off(b.at(time).end, a.at(time))
+  } by {
+    ends_stay_off(first, b, time)
+    ends_stay_off(last, a, time)
+  }
+}
+
+proof fn ends_stay_off(a: Sweep, b: Sweep, time: Share) {
+  require is_in_world(a), is_in_world(b), never_meet(a, b) or never_meet(b, a)
+  claim is_off(a.at(time).start, b.at(time)) and is_off(a.at(time).end, b.at(time))
+
+  stays_near_world(a, time)
+  stays_near_world(b, time)
+  prove every along: Share {
+    not is_within(b.at(time).at(along) - a.at(time).start, 0.001)
+      and not is_within(b.at(time).at(along) - a.at(time).end, 0.001)
+  } by {
+    points_are_apart(a, b, time, 0.0, along)
+    points_are_apart(a, b, time, 1.0, along)
+    ends_are_points(a.at(time), b.at(time), along)
+  }
+}
+
+proof fn points_are_apart(a: Sweep, b: Sweep, time: Share, along_a: Share, along_b: Share) {
+  spec on_a = a.at(time).at(along_a)
+  spec on_b = b.at(time).at(along_b)
+  claim if never_meet(a, b) { are_apart(on_a, on_b) }
+  claim if never_meet(b, a) { are_apart(on_b, on_a) }
+}
+
+proof fn stays_near_world(sweep: Sweep, time: Share) {
+  require is_in_world(sweep)
+  claim ends_are_within(sweep.at(time), 400.0)
+}
+
+// Rounding may leave `a.at(1.0)` a hair from `a.end`.
+proof fn ends_are_points(a: Segment, b: Segment, along: Share) {
+  require ends_are_within(a, 400.0), ends_are_within(b, 400.0)
+  require are_apart(a.at(0.0), b.at(along)) or are_apart(b.at(along), a.at(0.0))
+  require are_apart(a.at(1.0), b.at(along)) or are_apart(b.at(along), a.at(1.0))
+  claim not is_within(b.at(along) - a.start, 0.001) and not is_within(b.at(along) - a.end, 0.001)
+
+  prove is_within(b.at(along), 2000.0)
+
+  nearly_as_far(a.at(0.0), a.start, b.at(along))
+  nearly_as_far(a.at(1.0), a.end, b.at(along))
+}
+
+proof fn nearly_as_far(point: Vector, twin: Vector, other: Vector) {
+  require is_within(point, 2000.0), is_within(twin, 2000.0), is_within(other, 2000.0)
+  require is_within(twin - point, 1e-6), are_apart(point, other) or are_apart(other, point)
+  claim not is_within(other - twin, 0.001)
 }
 
 // The wall is there at every moment of the step. Each lemma gives up a little of it to rounding.

@@ -1,7 +1,7 @@
 // One fight to get a tent into a bag.
 import ./bag { Bag }
 import ./clamp { Pose }
-import ./clamps { Color }
+import ./clamps { Color, hold_the_same_points, slipped_only }
 import ./hoop { Spot, is_clean_move, is_clean_trip }
 import ./measure { Extent, is_inside, measure }
 import ./packing
@@ -48,6 +48,17 @@ pub fn Bout.play(edit self, move: Move) {
     clamps.released_only(color, old @tent.clamps, @tent.clamps)
   }
 
+  // No other move frees a point, though the second clamp makes the first take a fresh hold.
+  claim if move is :clamp(spot) and not @is_packed {
+    clamps.added_only(spot, old @tent.clamps, @tent.clamps)
+  }
+
+  claim if move is not :release(_) and move is not :clamp(_) {
+    hold_the_same_points(old @tent.clamps, @tent.clamps)
+  }
+
+  claim if @is_packed { identical(self, old self) }
+
   if @is_packed { return }
   match move {
     :clamp(spot) => _ = @tent.clamp(spot)
@@ -62,6 +73,7 @@ pub fn Bout.play(edit self, move: Move) {
 // Returns the clamps that slipped off.
 pub fn Bout.advance(edit self, steps: Int) -> List<Color> {
   claim is_clean_trip(old @tent.wire.hoop, @tent.wire.hoop, steps)
+  claim slipped_only(result, old @tent.clamps, @tent.clamps)
   claim if old @is_packed { identical(self, old self) }
   claim if not old @is_packed {
     @is_packed

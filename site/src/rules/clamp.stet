@@ -58,7 +58,8 @@ pub fn Clamp.turn(self, direction: Vector) -> Vector {
 
 // Moves the clamp on by one step, and returns what it does to the wire.
 pub fn Clamp.step(edit self, wire: Wire, stored_energy: F64) -> Push {
-  claim @spot == old @spot
+  claim @spot == old @spot and result.spot == @spot
+  claim identical(@goal, old @goal)
 
   travel = limited((@goal.position - @pose.position) * eagerness, top_speed * step_seconds)
   @pose.position += travel

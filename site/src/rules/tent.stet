@@ -2,7 +2,7 @@
 import math { tau }
 
 import ./clamp { Pose }
-import ./clamps { Clamps, Color }
+import ./clamps { Clamps, Color, hold_the_same_points, slipped_only }
 import ./hoop { Spot, is_clean_move, is_clean_trip, open_radius, segment_count, spots, wire_radius }
 import ./vector { Vector, across, limited, up }
 import ./wire { Push, Wire, step_seconds }
@@ -50,6 +50,8 @@ pub fn Tent.thrown_from(self, center: Vector) -> Tent {
 }
 
 pub fn Tent.clamp(edit self, spot: Spot) -> Color? {
+  claim clamps.added_only(spot, old @clamps, @clamps)
+
   color = try @clamps.attach(@wire, spot)
   if @clamps.on_wire.size == 2 { @begin_fold() }
   color
@@ -58,6 +60,8 @@ pub fn Tent.clamp(edit self, spot: Spot) -> Color? {
 // A fold begins with the second clamp. The first may still be turned from the last fold, so both
 // take a fresh hold, from which their turns are counted. Then they lift the tent off the ground.
 fn Tent.begin_fold(edit self) {
+  claim hold_the_same_points(old @clamps, @clamps)
+
   for color in Color.all {
     @clamps.take_fresh_hold(color, @wire)
     position = @clamps.on_wire.get(color)?.goal.position else continue
@@ -97,6 +101,8 @@ pub fn Tent.aim(edit self, color: Color, goal: Pose) {
 
 // Moves all the clamps together.
 pub fn Tent.carry(edit self, offset: Vector) {
+  claim hold_the_same_points(old @clamps, @clamps)
+
   for color in Color.all {
     goal = @clamps.on_wire.get(color)?.goal else continue
     @aim(color, Pose { ..goal, position: goal.position + offset })
@@ -123,10 +129,12 @@ fn within_reach(point: Vector) -> Vector {
 // Returns the clamps that slipped off.
 pub fn Tent.advance(edit self, steps: Int) -> List<Color> {
   claim is_clean_trip(old @wire.hoop, @wire.hoop, steps)
+  claim slipped_only(result, old @clamps, @clamps)
 
   var slipped = List<Color>()
   for done in 0..steps {
     invariant is_clean_trip(old @wire.hoop, @wire.hoop, done)
+    invariant slipped_only(slipped, old @clamps, @clamps)
 
     if @step() is some(color) { slipped.push(color) }
   }
@@ -137,6 +145,7 @@ pub fn Tent.advance(edit self, steps: Int) -> List<Color> {
 // Returns the clamp that slipped off, if one did.
 fn Tent.step(edit self) -> Color? {
   claim is_clean_move(old @wire.hoop, @wire.hoop)
+  claim slipped_only(if result is some(color) { [color] } else { [] }, old @clamps, @clamps)
 
   energy = @wire.stored_energy()
   is_free = @hand is none and @is_loose()

@@ -110,6 +110,28 @@ test "a clamp that's pulled further than the wire reaches slips off" {
   expect wait(edit tent, 2.0) != []
 }
 
+test "when one of four clamps slips or is released, only its point gets away" {
+  var tent = folded(1.7)
+  expect tent.clamp(12) == :violet and tent.clamp(36) == :white
+  tent.aim(:violet, Pose { position: vector(0.0, 0.6, 0.7) })
+  tent.aim(:white, Pose { position: vector(0.0, 0.6, -0.7) })
+  expect wait(edit tent, 2.0) == []
+
+  before = copy tent.wire.hoop
+  is_released = each(true, false)
+  if is_released {
+    tent.release(:violet)
+  } else {
+    tent.aim(:violet, Pose { position: vector(0.0, 0.6, 0.7), twist: most_turn })
+  }
+
+  expect wait(edit tent, 5.0, most_bend: tightest_curl) == if is_released { [] } else { [:violet] }
+  expect (tent.wire.hoop.point(12) - before.point(12)).length() > 0.1
+  for spot in [0, 24, 36] {
+    expect (tent.wire.hoop.point(spot) - before.point(spot)).length() < 0.01
+  }
+}
+
 test "a hand drags the tent, which slides back to its pitch afterward" {
   var tent = Tent()
   tent.pull(0, vector(2.5, 0.3, 0.0))

@@ -140,16 +140,23 @@ task drop_on_blur {
   }
 }
 
+type Turn = zoom(scale: F64) | roll(angle: F64) | twist(angle: F64)
+
 // The wheel twists the selected clamp, and rolls it if it goes sideways or Shift is held.
 // With Ctrl, which is how a trackpad reports a pinch, it zooms.
+fn turn_of(wheel: PointerEvent) -> Turn {
+  if wheel.ctrl { return :zoom(gestures.wheel(wheel).scale) }
+  angle = ((wheel.dx + wheel.dy) * 0.15).to_radians()
+  if wheel.shift or wheel.dx.abs() > 2.0 * wheel.dy.abs() { :roll(angle) } else { :twist(angle) }
+}
+
 pub fn scroll(event: PointerEvent) {
-  if event.ctrl {
-    event.prevent_default()
-    viewpoint.turn(0.0, 0.0, gestures.wheel(event).scale)
-  } else if session.selected is some(color) {
-    event.prevent_default()
-    angle = ((event.dx + event.dy) * 0.15).to_radians()
-    is_roll = event.shift or event.dx.abs() > 2.0 * event.dy.abs()
-    if is_roll { session.nudge(color, roll: angle) } else { session.nudge(color, twist: angle) }
+  match (turn_of(event), session.selected) {
+    (:zoom(scale), _) => viewpoint.turn(0.0, 0.0, scale)
+    (:roll(angle), some(color)) => session.nudge(color, roll: angle)
+    (:twist(angle), some(color)) => session.nudge(color, twist: angle)
+    else => return
   }
+
+  event.prevent_default()
 }

@@ -1,9 +1,9 @@
-import test_tabs { css, wait }
+import test_tabs { BrowserTab, css, wait }
 
 import ./picture/camera { Camera, Orbit }
 import ./player {
-  blue_place, clamp_both_sides, click_at, color_of, hold_and_move, open_page, pixel_of, red_place,
-  shows_blue_clamp, shows_red_clamp,
+  blue_place, clamp_both_sides, click_at, color_of, hold_and_move, open_page, pixel_of, red_paint,
+  red_place, shows_blue_clamp, shows_red_clamp,
 }
 import ./rules/vector { vector }
 
@@ -84,4 +84,51 @@ test "a drag with Shift raises a clamp, and a sideways scroll rolls it" {
   tab.pointer_up()
   tab.scroll_by(css("#scene"), 200.0, 0.0)
   expect tab.texts(css(".slider b")) == ["0°", "30°", "90 cm"]
+}
+
+// A test tab's wheel carries no Shift or Ctrl, even while the key is held. So these two tests make
+// their own events.
+test "the wheel rolls with Shift, whether or not the browser turns it sideways" {
+  angle = 30.0.to_radians()
+  expect turn_of(PointerEvent { dy: 200.0, shift: true }) == :roll(angle)
+  expect turn_of(PointerEvent { dx: 200.0, shift: true }) == :roll(angle)
+  expect turn_of(PointerEvent { dy: -200.0, shift: true }) == :roll(-angle)
+  expect turn_of(PointerEvent { dy: 200.0 }) == :twist(angle)
+  expect turn_of(PointerEvent { dx: 50.0, dy: 150.0 }) == :twist(angle)
+}
+
+test "a pinch on a trackpad zooms in and out, and turns no clamp" {
+  shift = each(false, true)
+  expect turn_of(PointerEvent { dy: -10.0, ctrl: true, shift }) is :zoom(closer) and closer > 1.0
+  expect turn_of(PointerEvent { dy: 10.0, ctrl: true, shift }) is :zoom(wider) and wider < 1.0
+}
+
+// Two fingers on the grass start 200 pixels apart, and end this far apart.
+fn pinch(tab: BrowserTab, gap: F64) {
+  tab.finger_down(css("#scene"), 280.0, 620.0)
+  tab.finger_down(css("#scene"), 480.0, 620.0, finger: 2)
+  tab.finger_move(css("#scene"), 380.0 - gap / 2.0, 620.0)
+  tab.finger_move(css("#scene"), 380.0 + gap / 2.0, 620.0, finger: 2)
+  tab.finger_up()
+  tab.finger_up(finger: 2)
+  wait(200ms)
+}
+
+fn is_zoomed_to(tab: BrowserTab, zoom: F64) -> Bool {
+  pixel = Camera(Orbit { zoom }, 764.0, 760.0).project(red_place)
+  tab.color_at(css("#scene"), pixel.x, pixel.y) == red_paint
+}
+
+test "two fingers zoom by as much as they spread, as far as the limit, and move no clamp" {
+  set_time_limit(2m)
+  tab = open_page()
+  clamp_both_sides(tab)
+  expect is_zoomed_to(tab, 1.0) and not is_zoomed_to(tab, 1.2)
+  pinch(tab, 240.0)
+  expect is_zoomed_to(tab, 1.2) and not is_zoomed_to(tab, 1.0)
+  pinch(tab, 150.0)
+  expect is_zoomed_to(tab, 0.9)
+  pinch(tab, 60.0)
+  expect is_zoomed_to(tab, 0.75)
+  expect tab.count(css(".clamp-chip")) == 2 and tab.texts(css(".slider b")) == ["0°", "0°", "60 cm"]
 }

@@ -47,6 +47,22 @@ test "loose coils go in the holdall, but stop at the rim of the smallest bag" {
   expect across(bout.tent.wire.hoop.center() - bag.position, up).length() > 0.7
 }
 
+test "coils that fit aren't packed if they reach the bag in only one clamp" {
+  var bout = coiled_for(:hamper, 0.66), a_moment_before = copy bout
+  while not bout.is_packed {
+    expect bout.seconds < 15.0
+    bout.play(:carry(vector(0.012, 0.0, 0.0)))
+    a_moment_before = copy bout
+    _ = bout.advance(24)
+  }
+
+  a_moment_before.play(:release(:red))
+  _ = a_moment_before.advance(48)
+  from_bag = across(a_moment_before.tent.wire.hoop.center() - bag.position, up).length()
+  expect from_bag <= a_moment_before.rim_distance() + 0.1
+  expect Bag.hamper.accepts(a_moment_before.extent) and not a_moment_before.is_packed
+}
+
 test "an unzipped tent leaps out of its bag, and opens with no stretch or kink on the way" {
   set_time_limit(2m)
   var bout = coiled_for(each(Bag.hamper, Bag.holdall, Bag.original), 0.66)

@@ -118,3 +118,18 @@ test "a tent is measured snugly, however it's folded and then wrenched" {
     _ = tent.advance(1000)
   }
 }
+
+// So few places make ties, repeats and points in a line common.
+type Notch = Int where 0 <= it <= 3
+type Places = List<(Notch, Notch, Notch)> where 1 <= it.size <= 9
+
+test "the search finds a snug drum round any points at all" (places: Places) {
+  points = places.map(((x, y, z)) => vector(F64(x), F64(y), F64(z)) * 0.3)
+  Fitting { center, axis } = snuggest_fitting(points)
+  expect axis.length().is_near(1.0, 1e-12)
+  (thickness, width) = (least_thickness(points), least_width(points, axis))
+  for point in points {
+    expect 200.0 * (point - center).dot(axis).abs() + 3.0 <= thickness + 0.1
+    expect 200.0 * (point - center).cross(axis).length() + 3.0 <= width + 0.1
+  }
+}

@@ -41,6 +41,7 @@ pub proof fn measuring_is_enough(hoop: Hoop, bag: Bag) {
   }
 }
 
+// From whole centimeters to meters.
 proof fn measured_point_is_in(point: Vector, bag: Bag, laid: Fitting) {
   require is_within(point, world_limit), is_sound(laid)
   require centimeters(2.0 * (point - laid.center).dot(laid.axis).abs()) <= bag.thickness
@@ -56,6 +57,7 @@ proof fn reading_leaves_room(reach: F64, limit: Int) {
   claim reach + wire_radius <= F64(limit) / 200.0 + 1e-7
 }
 
+// A drum is the part of a tube between two boards. Each lemma gives up a little slack to rounding.
 proof fn bag_has_no_hollows(from: Vector, to: Vector, share: Share, bag: Bag, laid: Fitting) {
   require is_within(from, world_limit), is_within(to, world_limit), is_sound(laid)
   require is_in_bag(from, bag, laid, 1e-6), is_in_bag(to, bag, laid, 1e-6)
@@ -90,6 +92,7 @@ proof fn stays_in_tube(from: Vector, to: Vector, share: Share, laid: Fitting, re
   stays_in_ball(a, b, point, share, reach)
 }
 
+// Seen along the axis, a straight segment is still straight.
 proof fn across_is_linear(from: Vector, to: Vector, share: Share, laid: Fitting) {
   require is_within(from, world_limit), is_within(to, world_limit), is_sound(laid)
 
@@ -102,6 +105,7 @@ proof fn across_is_linear(from: Vector, to: Vector, share: Share, laid: Fitting)
   )
 }
 
+// A point between two others is no further out than the further of the two.
 proof fn stays_in_ball(a: Vector, b: Vector, point: Vector, share: Share, reach: F64) {
   require is_within(a, 3000.0), is_within(b, 3000.0), is_within(point, 1e4)
   require 0.05 <= reach <= 1.0, a.length() <= reach, b.length() <= reach
@@ -129,6 +133,7 @@ proof fn square_to_length(square: F64, reach: F64) {
   claim square.sqrt() <= reach + 1e-5
 }
 
+// A parabola hangs below the line between any two of its points.
 proof fn square_sags(a: F64, b: F64, x: F64, share: Share) {
   require a.abs() <= 2.0, b.abs() <= 2.0, x.abs() <= 1e4, (x - blend(a, b, share)).abs() <= 1e-9
   claim x.abs() <= 7.0

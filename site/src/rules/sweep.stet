@@ -223,6 +223,7 @@ proof fn lead_is_distance(a: Vector, b: Vector, facing: Vector) {
   require leads(b, a, facing, 0.007)
   claim are_apart(a, b)
 
+  // The lead survives rounding.
   prove facing.dot(b - a) >= 0.0069
 
   // Three coordinates of 2 mm each couldn't add up to such a lead.

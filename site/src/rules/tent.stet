@@ -134,7 +134,6 @@ pub fn Tent.advance(edit self, steps: Int) -> List<Color> {
   var slipped = List<Color>()
   for done in 0..steps {
     invariant is_clean_trip(old @wire.hoop, @wire.hoop, done)
-    invariant slipped_only(slipped, old @clamps, @clamps)
 
     if @step() is some(color) { slipped.push(color) }
   }

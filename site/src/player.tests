@@ -54,9 +54,7 @@ pub fn clamp_both_sides(tab: BrowserTab) {
 
 pub const red_paint = TestColor { r: 224, g: 50, b: 47, a: 255 }
 
-pub fn shows_red_clamp(tab: BrowserTab, point: Vector) -> Bool {
-  color_of(tab, point) == red_paint
-}
+pub fn shows_red_clamp(tab: BrowserTab, point: Vector) -> Bool { color_of(tab, point) == red_paint }
 
 pub fn shows_blue_clamp(tab: BrowserTab, point: Vector) -> Bool {
   color_of(tab, point) == TestColor { r: 36, g: 104, b: 224, a: 255 }

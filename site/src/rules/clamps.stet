@@ -84,6 +84,7 @@ pub fn Clamps.aim(edit self, color: Color, goal: Pose) {
 
 pub fn Clamps.step(edit self, wire: Wire, stored_energy: F64) -> List<Push> {
   claim slipped_only([], old self, self)
+
   // Every clamp acts on its point, and nothing acts on a point that has been freed.
   claim every color: Color { is_pushed(@spot_of(color), result) }
   claim every push in result { @holds(push.spot) }
@@ -99,7 +100,11 @@ pub fn Clamps.step(edit self, wire: Wire, stored_energy: F64) -> List<Push> {
 }
 
 spec fn is_pushed(held: Spot?, pushes: [Push]) -> Bool {
-  if held is some(spot) { any push in pushes { push.spot == spot } } else { true }
+  if held is some(spot) {
+    any push in pushes { push.spot == spot }
+  } else {
+    true
+  }
 }
 
 // Those clamps were on, and now they're off and their points are free. Every other clamp holds the

@@ -52,3 +52,11 @@ test "a slider keeps the arrows to itself, and the help keeps every key" {
   tab.click("Back to the tent")
   expect tab.count(css(".clamp-chip")) == 2
 }
+
+test "a long press on X releases just the selected clamp" {
+  set_time_limit(2m)
+  tab = open_page()
+  for _ in 0..4 { tab.press("c") }
+  hold(tab, "x", 4)
+  expect tab.texts(css(".clamp-chip [aria-pressed]")) == ["red", "blue", "violet"]
+}

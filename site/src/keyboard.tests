@@ -60,3 +60,30 @@ test "a long press on X releases just the selected clamp" {
   hold(tab, "x", 4)
   expect tab.texts(css(".clamp-chip [aria-pressed]")) == ["red", "blue", "violet"]
 }
+
+// The clamps that are on, and the one that's selected.
+fn chips(tab: BrowserTab) -> (List<Text>, List<Text>) {
+  (tab.texts(css(".clamp-chip [aria-pressed]")), tab.texts(css(".clamp-chip [aria-pressed=true]")))
+}
+
+fn start_with_clamps(tab: BrowserTab, count: Int) {
+  tab.click("Start over")
+  for _ in 0..count { tab.press("c") }
+}
+
+test "any key adds, selects and releases the same clamps, however long it's held" {
+  set_time_limit(5m)
+  tab = open_page()
+  var runaways = List<Text>()
+  for command in commands {
+    outcomes = [1, 2].map(presses => {
+      start_with_clamps(tab, 2)
+      hold(tab, command.keys, presses)
+      chips(tab)
+    })
+
+    if outcomes[0] != outcomes[1] { runaways.push(command.keys) }
+  }
+
+  expect runaways == []
+}

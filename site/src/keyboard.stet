@@ -11,6 +11,9 @@ const notch = 15.0.to_radians()
 
 pub type Action = add | next | release | twist(F64) | roll(F64) | raise(F64)
 
+// Only these go on for as long as their key is held.
+fn Action.is_gradual(self) -> Bool { self is :twist(_) | :roll(_) | :raise(_) }
+
 pub const commands: List<Command<Action>> = [
   Command { id: :add, label: "Add a clamp", keys: "c" },
   Command { id: :next, label: "Select the next clamp", keys: "n" },
@@ -27,7 +30,7 @@ var listener = shortcuts.Listener()
 
 pub fn press(event: KeyEvent) {
   if @listener.press(event, commands) is some(chosen) {
-    perform(chosen)
+    if not event.repeat or chosen.is_gradual() { perform(chosen) }
   } else if direction_of(event.key) is some(direction) and not (event.alt or event.meta) {
     event.prevent_default()
     color = session.selected else return

@@ -77,6 +77,13 @@ test "coils leap open within half a second, and end as the flat hoop" {
   expect tent.wire.stored_energy() < 0.2
 }
 
+test "coils that were wound with the clamps close together don't sit shut" {
+  var tent = folded(0.35, twist: 1.0)
+  for color in Color.all { tent.release(color) }
+  wait(edit tent, 2.0)
+  expect tent.wire.stored_energy() < 10.0
+}
+
 test "a burst leaves the wire sound, whatever its shape and whichever clamp goes first" {
   set_time_limit(5m)
   (gap, twist, roll) = each((0.66, 1.0, 0.0), (1.2, 0.7, 0.0), (1.8, 0.0, 1.25))

@@ -84,6 +84,16 @@ test "coils that were wound with the clamps close together don't sit shut" {
   expect tent.wire.stored_energy() < 10.0
 }
 
+test "whatever two clamps have folded springs open within two seconds of their release" {
+  set_time_limit(5m)
+  var dice = random.new(each(0..24))
+  (gap, twist) = (0.2 + 0.6 * dice.float(), 0.65 + 0.6 * dice.float())
+  var tent = folded(gap, twist: twist, roll: 0.4 * dice.float() - 0.2)
+  for color in Color.all { tent.release(color) }
+  wait(edit tent, 2.0)
+  expect tent.wire.stored_energy() < 10.0
+}
+
 test "a burst leaves the wire sound, whatever its shape and whichever clamp goes first" {
   set_time_limit(5m)
   (gap, twist, roll) = each((0.66, 1.0, 0.0), (1.2, 0.7, 0.0), (1.8, 0.0, 1.25))

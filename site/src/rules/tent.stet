@@ -21,7 +21,7 @@ pub const most_turn = 1.25 * tau
 const bursting_energy = 20.0
 
 // A loose tent that's still wound up after this many seconds is pushed open harder and harder.
-const patience = 1.5
+const patience = 0.3
 
 const hand_stiffness = 300.0
 const hand_damping = 10.0
@@ -167,8 +167,8 @@ fn Hand.push(self, wire: Wire) -> Push {
 // pushes apart points that are some way round from each other. And the pitch is a shallow dish,
 // which a tent that has leapt away slides back into.
 fn unfurling(wire: Wire, seconds_stuck: F64) -> List<Push> {
-  strength = (1.0 + 10.0 * (seconds_stuck - patience)).clamp(1.0, 20.0)
-  reach = puff_reach(seconds_stuck.to_int_clamped() % 4)
+  strength = (1.0 + 60.0 * (seconds_stuck - patience)).clamp(1.0, 30.0)
+  reach = puff_reach(seconds_stuck.to_int_clamped() % 3)
   stray = across(wire.hoop.center(), up)
   homeward = limited(limited(stray, 0.1) - stray, 0.5) * 0.2
   List.filled_by(segment_count, spot => {
@@ -182,9 +182,9 @@ fn unfurling(wire: Wire, seconds_stuck: F64) -> List<Push> {
 // How many segments apart those points are. Any one steady push holds some tangle shut, so a stuck
 // tent gets different ones in turn.
 table puff_reach(second: Int) -> Int {
-  2    => segment_count / 2
-  3    => segment_count / 4
-  else => segment_count / 3
+  0    => segment_count / 4
+  1    => segment_count / 3
+  else => segment_count / 2
 }
 
 fn puff(gap: Vector) -> Vector {

@@ -249,8 +249,8 @@ test "a curl that pinches itself doesn't freeze the wire" {
 }
 
 test "a tangle that holds itself shut still opens when it's let go" {
-  set_time_limit(2m)
-  var tent = wrenched_coils(each(76, 104, 346, 412, 602))
+  set_time_limit(5m)
+  var tent = wrenched_coils(each(76, 104, 346, 361, 412, 555, 602, 979))
   for color in Color.all { tent.release(color) }
   wait(edit tent, 8.0, most_bend: tightest_curl)
   expect tent.wire.stored_energy() < 1.0

@@ -87,3 +87,15 @@ test "the clock starts with the first clamp, and runs on without it" {
   _ = bout.advance(144)
   expect bout.seconds.is_near(0.2, 1e-9)
 }
+
+test "coils that are carried against the edge of the pitch still fit their bag" {
+  set_time_limit(2m)
+  var bout = coiled_for(:original, 0.66)
+  for _ in 0..40 {
+    bout.play(:carry(vector(-0.08, 0.0, 0.0)))
+    expect bout.advance(144) == []
+  }
+
+  expect bout.tent.wire.hoop.point(24).x.is_near(-3.2, 0.02)
+  expect bout.extent.width <= 75 and bout.extent.thickness <= 25
+}

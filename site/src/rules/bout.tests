@@ -99,3 +99,56 @@ test "coils that are carried against the edge of the pitch still fit their bag" 
   expect bout.tent.wire.hoop.point(24).x.is_near(-3.2, 0.02)
   expect bout.extent.width <= 75 and bout.extent.thickness <= 25
 }
+
+type Decimeters = Int where -40 <= it <= 40
+data Stride { x: Decimeters, y: Decimeters, z: Decimeters }
+
+fn Stride.meters(self) -> Vector { vector(F64(@x), F64(@y) / 4.0, F64(@z)) / 10.0 }
+
+fn goals(bout: Bout) -> List<Vector> {
+  bout.tent.clamps.on_wire.values().map(clamp => clamp.goal.position)
+}
+
+fn aimed_at(places: [Stride]) -> Bout {
+  var bout = Bout(:hamper)
+  for spot in [24, 0, 12] { bout.play(:clamp(spot)) }
+  for i, place in places {
+    bout.play(:aim(Color.all[i % 3], Pose { position: place.meters() + up * 0.6 }))
+  }
+
+  bout
+}
+
+test "carrying moves every clamp alike" (places: List<Stride>, carries: List<Stride>) {
+  var bout = aimed_at(places)
+  before = goals(bout)
+  for stride in carries { bout.play(:carry(stride.meters())) }
+  after = goals(bout)
+  for i in 1..3 {
+    expect ((after[i] - after[0]) - (before[i] - before[0])).length() < 1e-6
+  }
+}
+
+test "carrying moves no clamp further than the hand went" (x: Decimeters, z: Decimeters) {
+  var bout = aimed_at(List.filled(3, Stride { x, y: 0, z }))
+  before = goals(bout)
+  bout.play(:carry(each(up, vector(1.0, 0.0, 0.0), vector(-0.6, 0.0, 0.8)) * 0.03))
+  for i, goal in goals(bout) { expect (goal - before[i]).length() < 0.03 + 1e-6 }
+}
+
+test "turning a clamp leaves it where it is, wherever on the wire it went on" {
+  set_time_limit(2m)
+  var bout = Bout(:hamper)
+  bout.play(:clamp(24))
+  pose = each(
+    Pose { position: vector(0.0, 1.5, 0.0), roll: -0.25 * tau },
+    Pose { position: vector(2.0, 0.6, 2.4) },
+  )
+
+  bout.play(:aim(:red, pose))
+  expect bout.advance(2500) == []
+  bout.play(:clamp(0))
+  before = copy bout.tent.clamps.on_wire.get(:blue)?.pose else panic("blue is on")
+  bout.play(:aim(:blue, Pose { ..before, twist: 0.1 }))
+  expect (goals(bout)[1] - before.position).length() < 1e-6
+}

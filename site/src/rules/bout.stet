@@ -112,5 +112,6 @@ fn Bout.stopping_at_bag(self, offset: Vector) -> Vector {
   for _, clamp in @tent.clamps.on_wire { still_to_go = clamp.goal.position - clamp.pose.position }
   from_bag = across(@tent.wire.hoop.center() + still_to_go - bag.position, up)
   away = from_bag.normalize_or_zero()
-  offset + away * max(0.0, @rim_distance() - (from_bag + offset).dot(away))
+  room = max(0.0, from_bag.length() - @rim_distance())
+  offset + away * max(0.0, -offset.dot(away) - room)
 }

@@ -148,7 +148,9 @@ test "turning a clamp leaves it where it is, wherever on the wire it went on" {
   bout.play(:aim(:red, pose))
   expect bout.advance(2500) == []
   bout.play(:clamp(0))
-  before = copy bout.tent.clamps.on_wire.get(:blue)?.pose else panic("blue is on")
-  bout.play(:aim(:blue, Pose { ..before, twist: 0.1 }))
-  expect (goals(bout)[1] - before.position).length() < 1e-6
+  bout.play(:aim(:blue, Pose { position: goals(bout)[1], twist: 0.1 }))
+
+  // A second clamp lifts its point to 60 cm, if it's lower.
+  point = bout.tent.wire.hoop.point(0)
+  expect (goals(bout)[1] - vector(point.x, max(point.y, 0.6), point.z)).length() < 1e-6
 }

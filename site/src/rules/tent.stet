@@ -10,7 +10,7 @@ import ./wire { Push, Wire, step_seconds }
 // Clamps lift the tent to this height, where it has room to buckle.
 const working_height = 0.6
 
-// Nothing can be held higher than this, or further from the middle of the pitch.
+// Nothing can be taken higher than this, or further from the middle of the pitch.
 pub const highest_reach = 1.5
 const furthest_reach = 3.2
 
@@ -92,21 +92,30 @@ pub fn Tent.release(edit self, color: Color) {
 }
 
 pub fn Tent.aim(edit self, color: Color, goal: Pose) {
+  held = copy @clamps.on_wire.get(color)?.goal.position else return
   @clamps.aim(color, Pose {
-    position: within_reach(goal.position),
+    position: within_reach(goal.position, from: held),
     roll: goal.roll.clamp(-most_turn, most_turn),
     twist: goal.twist.clamp(-most_turn, most_turn),
   })
 }
 
-// Moves all the clamps together.
+// Moves all the clamps together. If one has to stop short, they all do, to keep the fold's shape.
 pub fn Tent.carry(edit self, offset: Vector) {
   claim hold_the_same_points(old @clamps, @clamps)
 
+  share = [1.0, 0.5, 0.25, 0.125].first_where(share => @has_room_for(offset * share)) else return
   for color in Color.all {
     goal = @clamps.on_wire.get(color)?.goal else continue
-    @aim(color, Pose { ..goal, position: goal.position + offset })
+    @aim(color, Pose { ..goal, position: goal.position + offset * share })
   }
+}
+
+fn Tent.has_room_for(self, offset: Vector) -> Bool {
+  @clamps.on_wire.all((_, clamp) => {
+    wanted = clamp.goal.position + offset
+    (within_reach(wanted, from: clamp.goal.position) - wanted).length() < 1e-9
+  })
 }
 
 pub fn Tent.pull(edit self, spot: Spot, goal: Vector) {
@@ -122,8 +131,10 @@ pub fn Tent.is_wound_up(self) -> Bool {
   not @is_loose() and @wire.stored_energy() > bursting_energy
 }
 
-fn within_reach(point: Vector) -> Vector {
-  limited(across(point, up), furthest_reach) + up * point.y.clamp(wire_radius, highest_reach)
+// A clamp can go on wire that's out of reach. It may then stay that far out, but go no further.
+fn within_reach(point: Vector, from: Vector = up) -> Vector {
+  limited(across(point, up), max(furthest_reach, across(from, up).length()))
+    + up * point.y.clamp(min(wire_radius, from.y), max(highest_reach, from.y))
 }
 
 // Returns the clamps that slipped off.

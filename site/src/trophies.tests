@@ -28,3 +28,16 @@ test "the lesson packs the tent, and earns nothing" {
   tab.click("Your turn")
   expect tab.attribute("Hamper", "aria-pressed") == "true" and tab.is_visible("Now: Open hoop")
 }
+
+test "catching the lesson's tent as it's unzipped earns nothing" {
+  set_time_limit(5m)
+  tab = open_page()
+  tab.click("Show me")
+  wait(19s)
+  tab.click("Unzip it")
+  wait(50ms)
+  for _ in 0..2 { tab.press("c") }
+  wait(2s)
+  expect tab.texts(css(".best")) == ["Not packed", "Not packed", "Not packed"]
+  expect tab.count(css(".made")) == 0
+}

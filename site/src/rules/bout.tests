@@ -78,6 +78,28 @@ test "an unzipped tent leaps out of its bag, and opens with no stretch or kink o
   expect thrown.wire.stored_energy() < 1.0
 }
 
+test "however soon it's grabbed, a bout's tent has been open by the time that its clock starts" {
+  set_time_limit(2m)
+  var won = coiled_for(:hamper, each(0.35, 0.66))
+  ease_to_bag(edit won)
+  expect won.is_packed
+
+  for fresh in [Bout(:hamper), won.unzipped()] {
+    for first_try in [0, 3, 12, 40] {
+      var bout = copy fresh, least_energy = fresh.tent.wire.stored_energy(), frame = 0
+      while bout.seconds == 0.0 {
+        expect frame < 3 * 60
+        least_energy = min(least_energy, bout.tent.wire.stored_energy())
+        if frame >= first_try { bout.play(:clamp(24)) }
+        _ = bout.advance(24)
+        frame += 1
+      }
+
+      expect least_energy < 2.0
+    }
+  }
+}
+
 test "the clock starts with the first clamp, and runs on without it" {
   var bout = Bout(:hamper)
   _ = bout.advance(144)

@@ -32,7 +32,9 @@ test "three coils are eased into the smallest bag, and burst out when it's unzip
   [width, thickness] = tab.texts(css(".reading b")) else panic("there are two gauges")
   expect tab.has_text(css(".victory"), "{width} cm wide and {thickness} cm thick, in 6.")
   tab.click("Unzip it")
+  expect tab.is_visible("Stand back!") and tab.is_disabled("Add a clamp")
   wait(4s)
+  expect not tab.is_visible("Stand back!") and tab.is_enabled("Add a clamp")
   expect not tab.is_visible("Zipped!") and tab.count(css(".clamp-chip")) == 0
   expect 180 <= (tab.texts(css(".reading b"))[0].to_int() else 0) <= 195
 }

@@ -23,7 +23,7 @@ pub fn paint(brush: Brush, time: F64) {
   } else {
     paint_ground_marks(brush, bout, web)
     paint_tent_and_bag(brush, bout, web)
-    paint_grips(brush, bout.tent, time)
+    if not bout.is_leaping { paint_grips(brush, bout.tent, time) }
   }
 
   if fanfare.showing is some(flurry) {

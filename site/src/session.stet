@@ -32,7 +32,7 @@ pub live colors_in_use = if @bout.is_packed {
 }
 
 pub live clamp_count = @colors_in_use.size
-pub live can_add_clamp = @clamp_count < Color.all.size and not @bout.is_packed
+pub live can_add_clamp = @clamp_count < Color.all.size and not @bout.is_packed and not @bout.is_leaping
 
 // The clamp that the wheel, the keys and the sliders work on.
 pub live selected = if @colors_in_use.has(@last_touched) {
@@ -73,7 +73,7 @@ pub fn play(move: Move) {
 
 fn apply(move: Move) {
   @bout.play(move)
-  if move is :clamp(spot) {
+  if move is :clamp(spot) and @bout.tent.clamps.holds(spot) {
     fanfare.click()
     for color, clamp in @bout.tent.clamps.on_wire {
       if clamp.spot == spot { select(color) }

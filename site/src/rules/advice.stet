@@ -3,6 +3,7 @@ import ./bout { Bout }
 import ./clamp { Clamp }
 
 pub type Advice =
+  | stand_back
   | first_clamp
   | second_clamp
   | bring_closer
@@ -15,6 +16,7 @@ pub type Advice =
   | too_thick
 
 pub table words_for(advice: Advice) -> Str {
+  :stand_back    => "Stand back!"
   :first_clamp   => "Tap the wire at the white ring to clamp it. Or pull it, and feel it spring."
   :second_clamp  => "Now clamp the far side, at the white ring."
   :bring_closer  => "Drag one clamp slowly toward the other."
@@ -31,6 +33,7 @@ pub fn advice_for(bout: Bout) -> Advice {
   // The player is never sent to the bag with a tent that it would refuse.
   claim if result == :carry { bout.bag.accepts(bout.extent) }
 
+  if bout.is_leaping { return :stand_back }
   if bout.tent.clamps.grip() < 0.9 { return :slipping }
   if bout.is_at_bag() and bout.extent.width > bout.bag.width { return :too_wide }
   if bout.is_at_bag() and bout.extent.thickness > bout.bag.thickness { return :too_thick }

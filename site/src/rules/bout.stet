@@ -9,6 +9,9 @@ import ./tent { Tent }
 import ./vector { Vector, across, up, zero }
 import ./wire { step_seconds }
 
+// A tent with fewer joules than this in it has opened.
+const open_energy = 2.0
+
 // All that a player can do.
 pub type Move =
   | clamp(Spot)
@@ -23,6 +26,8 @@ pub type Bout {
   pub readonly bag: Bag,
   pub readonly extent: Extent,
   pub readonly is_packed: Bool = false,
+  // An unzipped tent can't be caught until it has opened, or it could go straight back in.
+  pub readonly is_leaping: Bool = false,
   // The clock starts with the first clamp.
   pub readonly seconds: F64 = 0.0,
 }
@@ -35,6 +40,9 @@ pub type Bout {
     is_inside(@tent.wire.hoop, Extent { width: @bag.width, thickness: @bag.thickness })
   }
   claim if @is_packed { packing.nothing_sticks_out(@tent.wire.hoop, @bag) }
+  claim if @is_leaping {
+    not @is_packed and every color: Color { not @tent.clamps.on_wire.has(color) }
+  }
 
 pub fn Bout.new(chosen: Bag) -> Bout {
   tent = Tent()
@@ -49,7 +57,7 @@ pub fn Bout.play(edit self, move: Move) {
   }
 
   // No other move frees a point, though the second clamp makes the first take a fresh hold.
-  claim if move is :clamp(spot) and not @is_packed {
+  claim if move is :clamp(spot) and not @is_packed and not @is_leaping {
     clamps.added_only(spot, old @tent.clamps, @tent.clamps)
   }
 
@@ -58,8 +66,9 @@ pub fn Bout.play(edit self, move: Move) {
   }
 
   claim if @is_packed { identical(self, old self) }
+  claim if @is_leaping or old @is_leaping { identical(self, old self) }
 
-  if @is_packed { return }
+  if @is_packed or @is_leaping { return }
   match move {
     :clamp(spot) => _ = @tent.clamp(spot)
     :aim(color, goal) => @tent.aim(color, goal)
@@ -80,10 +89,13 @@ pub fn Bout.advance(edit self, steps: Int) -> List<Color> {
       == (@is_at_bag() and @extent.width <= @bag.width and @extent.thickness <= @bag.thickness)
   }
 
+  claim @is_leaping == (old @is_leaping and @tent.wire.stored_energy() >= 2.0)
+
   if @is_packed { return [] }
   if @seconds > 0.0 or @tent.clamps.on_wire.size > 0 { @seconds += F64(steps) * step_seconds }
   slipped = @tent.advance(steps)
   @extent = measure(@tent.wire.hoop)
+  @is_leaping = @is_leaping and @tent.wire.stored_energy() >= open_energy
   @is_packed = @is_at_bag() and @bag.accepts(@extent)
   proof packing.measuring_is_enough(@tent.wire.hoop, @bag)
   slipped
@@ -92,9 +104,10 @@ pub fn Bout.advance(edit self, steps: Int) -> List<Color> {
 // A new bout, which begins with this tent leaping out of its bag.
 pub fn Bout.unzipped(self) -> Bout {
   claim is_clean_move(@tent.wire.hoop, result.tent.wire.hoop)
+  claim result.is_leaping
 
   tent = @tent.thrown_from(bag.position + up * (@bag.height() + 0.3))
-  Bout { extent: measure(tent.wire.hoop), tent, bag: @bag }
+  Bout { extent: measure(tent.wire.hoop), tent, bag: @bag, is_leaping: true }
 }
 
 // Only a tent in two clamps or more can be offered. A loose one would leap straight out.

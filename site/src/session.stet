@@ -32,7 +32,9 @@ pub live colors_in_use = if @bout.is_packed {
 }
 
 pub live clamp_count = @colors_in_use.size
-pub live can_add_clamp = @clamp_count < Color.all.size and not @bout.is_packed and not @bout.is_leaping
+
+pub live can_add_clamp =
+  @clamp_count < Color.all.size and not @bout.is_packed and not @bout.is_leaping
 
 // The clamp that the wheel, the keys and the sliders work on.
 pub live selected = if @colors_in_use.has(@last_touched) {

@@ -40,9 +40,7 @@ pub type Bout {
     is_inside(@tent.wire.hoop, Extent { width: @bag.width, thickness: @bag.thickness })
   }
   claim if @is_packed { packing.nothing_sticks_out(@tent.wire.hoop, @bag) }
-  claim if @is_leaping {
-    not @is_packed and every color: Color { not @tent.clamps.on_wire.has(color) }
-  }
+  claim if @is_leaping { not @is_packed and @tent.clamps.on_wire.size == 0 }
 
 pub fn Bout.new(chosen: Bag) -> Bout {
   tent = Tent()
@@ -94,10 +92,11 @@ pub fn Bout.advance(edit self, steps: Int) -> List<Color> {
   if @is_packed { return [] }
   if @seconds > 0.0 or @tent.clamps.on_wire.size > 0 { @seconds += F64(steps) * step_seconds }
   slipped = @tent.advance(steps)
-  @extent = measure(@tent.wire.hoop)
   @is_leaping = @is_leaping and @tent.wire.stored_energy() >= open_energy
+  @extent = measure(@tent.wire.hoop)
   @is_packed = @is_at_bag() and @bag.accepts(@extent)
   proof packing.measuring_is_enough(@tent.wire.hoop, @bag)
+  prove if @is_packed { packing.nothing_sticks_out(@tent.wire.hoop, @bag) }
   slipped
 }
 

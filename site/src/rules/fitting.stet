@@ -5,6 +5,8 @@ import ./vector { Vector, across, between, up, vector }
 pub data Fitting { center: Vector, axis: Vector }
 
 pub fn snuggest_fitting(points: [Vector]) -> Fitting {
+  proved require not points.is_empty()
+
   axis = thinnest_axis(points)
   depths = points.map(point => point.dot(axis))
   halfway = ((depths.min() else 0.0) + (depths.max() else 0.0)) / 2.0
@@ -14,6 +16,9 @@ pub fn snuggest_fitting(points: [Vector]) -> Fitting {
 
 // The search stops once no direction could be thinner by this many meters.
 const thickness_tolerance = 0.001
+
+// By this many divisions, a patch is too small to hide that much, even in a hoop 200 m across.
+const most_divisions = 24
 
 // The directions from the center of a cube to a square on its surface.
 data Patch { middle: Vector, half_width: Vector, half_height: Vector }
@@ -31,9 +36,11 @@ const cube_faces: List<Patch> = [
 // The unit direction along which the points are thinnest. A buckled hoop is thin in several
 // unrelated directions, so this goes on dividing every patch that might hold a better one.
 fn thinnest_axis(points: [Vector]) -> Vector {
+  proved require not points.is_empty()
+
   var best = up, least = deepest_chord(points, up).dot(up)
   var patches = cube_faces
-  while not patches.is_empty() {
+  for _ in 0..most_divisions {
     var smaller = List<Patch>()
     for patch in patches {
       axis = patch.middle.normalize_or_zero()
@@ -54,6 +61,8 @@ fn thinnest_axis(points: [Vector]) -> Vector {
 
 // From the point that's furthest back along the axis, to the one that's furthest on.
 fn deepest_chord(points: [Vector], axis: Vector) -> Vector {
+  proved require not points.is_empty()
+
   var back = points[0], front = points[0]
   for point in points {
     if point.dot(axis) < back.dot(axis) { back = point }
@@ -90,6 +99,8 @@ fn Circle.holds(self, point: Vector) -> Bool { (point - @center).length() <= @ra
 // The points lie in one plane. One that's outside the smallest circle round the earlier ones has to
 // be on the rim of the next, and three such points settle it.
 fn smallest_circle(points: [Vector]) -> Circle {
+  proved require not points.is_empty()
+
   var circle = Circle { center: points[0], radius: 0.0 }
   for i, a in points {
     if circle.holds(a) { continue }

@@ -10,6 +10,8 @@ pub data Extent { width: Int, thickness: Int }
 // the smallest circle round it as it lies on them, and is never less than its longest way across.
 pub fn measure(hoop: Hoop) -> Extent {
   claim is_inside(hoop, result)
+  claim terminates
+  claim never panics
 
   Fitting { center, axis } = fitting_of(hoop)
   var width = 0, thickness = 0

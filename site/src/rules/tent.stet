@@ -141,6 +141,7 @@ fn within_reach(point: Vector, from: Vector = up) -> Vector {
 pub fn Tent.advance(edit self, steps: Int) -> List<Color> {
   claim is_clean_trip(old @wire.hoop, @wire.hoop, steps)
   claim slipped_only(result, old @clamps, @clamps)
+  claim @clamps.on_wire.size <= old @clamps.on_wire.size
 
   var slipped = List<Color>()
   for done in 0..steps {

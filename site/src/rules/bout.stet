@@ -63,7 +63,7 @@ pub fn Bout.play(edit self, move: Move) {
     hold_the_same_points(old @tent.clamps, @tent.clamps)
   }
 
-  claim if @is_packed { identical(self, old self) }
+  claim if @is_packed or old @is_packed { identical(self, old self) }
   claim if @is_leaping or old @is_leaping { identical(self, old self) }
 
   if @is_packed or @is_leaping { return }

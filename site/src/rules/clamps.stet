@@ -99,7 +99,7 @@ pub fn Clamps.step(edit self, wire: Wire, stored_energy: F64) -> List<Push> {
   pushes
 }
 
-spec fn is_pushed(held: Spot?, pushes: [Push]) -> Bool {
+pub spec fn is_pushed(held: Spot?, pushes: [Push]) -> Bool {
   if held is some(spot) {
     any push in pushes { push.spot == spot }
   } else {

@@ -97,7 +97,9 @@ spec fn never_meets_itself(from: [Vector], to: [Vector]) -> Bool {
 
   every a in 0..segment_count {
     every b in 0..a {
-      share_a_joint(a, b) or never_meet(sweep_of(from, to, a), sweep_of(from, to, b))
+      a - b == 1
+        or a - b == segment_count - 1
+        or never_meet(sweep_of(from, to, a), sweep_of(from, to, b))
     }
   }
 }
@@ -139,6 +141,13 @@ fn segment_of(joints: [Vector], spot: Spot) -> Segment {
   Segment { start: joints[spot], end: joints[next(spot)] }
 }
 
+// The check and the claims both go by this, so it says which joints it takes.
 fn sweep_of(from: [Vector], to: [Vector], spot: Spot) -> Sweep {
+  proved require from.size == segment_count, to.size == segment_count
+
+  spec following = (spot + 1) % segment_count
+  claim identical(result.before, Segment { start: from[spot], end: from[following] })
+  claim identical(result.after, Segment { start: to[spot], end: to[following] })
+
   Sweep { before: segment_of(from, spot), after: segment_of(to, spot) }
 }

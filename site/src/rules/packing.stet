@@ -20,8 +20,9 @@ pub spec fn nothing_sticks_out(hoop: Hoop, bag: Bag) -> Bool {
 }
 
 spec fn is_in_bag(point: Vector, bag: Bag, laid: Fitting, slack: F64) -> Bool {
-  (point - laid.center).dot(laid.axis).abs() + wire_radius <= bag.height() / 2.0 + slack
-    and across(point - laid.center, laid.axis).length() + wire_radius <= bag.radius() + slack
+  depth = (point - laid.center).dot(laid.axis)
+  depth.abs() + wire_radius <= bag.height() / 2.0 + slack
+    and (point - laid.center - laid.axis * depth).length() + wire_radius <= bag.radius() + slack
 }
 
 pub proof fn measuring_is_enough(hoop: Hoop, bag: Bag) {

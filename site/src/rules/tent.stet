@@ -158,6 +158,12 @@ fn Tent.step(edit self) -> Color? {
   claim is_clean_move(old @wire.hoop, @wire.hoop)
   claim slipped_only(if result is some(color) { [color] } else { [] }, old @clamps, @clamps)
 
+  // Each clamp's push reaches the wire.
+  claim Wire.step called
+  claim before Wire.step(_, given) {
+    every color: Color { clamps.is_pushed((old @clamps).spot_of(color), given) }
+  }
+
   energy = @wire.stored_energy()
   is_free = @hand is none and @is_loose()
   is_stuck = is_free and energy > bursting_energy

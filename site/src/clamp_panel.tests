@@ -1,4 +1,4 @@
-import test_tabs { css, wait }
+import test_tabs { BrowserTab, css, wait }
 
 import ./player {
   blue_place, clamp_both_sides, open_page, red_place, shows_blue_clamp, shows_red_clamp,
@@ -45,4 +45,41 @@ test "the wheel twists the selected clamp, as far as its stop" {
   expect tab.value("Twist") == "30"
   tab.scroll_by(css("#scene"), 0.0, 9000.0)
   expect tab.texts(css(".slider b")) == ["450°", "0°", "60 cm"]
+}
+
+// The white one is selected.
+fn clamp_four_sides(tab: BrowserTab) {
+  clamp_both_sides(tab)
+  for _ in 0..2 { tab.press("c") }
+}
+
+fn press_slider(tab: BrowserTab, label: Str) {
+  slide(tab, label, 0.5)
+  tab.pointer_down()
+}
+
+fn slide(tab: BrowserTab, label: Str, share: F64) {
+  slider = css("input[aria-label={label}]")
+  box = tab.bounding_box(slider)
+  tab.point_at(slider, box.width * share, box.height / 2.0)
+}
+
+fn expect_others_unturned(tab: BrowserTab) {
+  expect tab.texts(css(".clamp-chip [aria-pressed]")) == ["red", "blue", "violet"]
+  for color in ["red", "blue", "violet"] {
+    tab.click(color)
+    expect [tab.value("Twist"), tab.value("Roll")] == ["0", "0"]
+  }
+}
+
+test "a slider that twists one clamp off the wire doesn't go on to twist another" {
+  set_time_limit(2m)
+  tab = open_page()
+  clamp_four_sides(tab)
+  press_slider(tab, "Twist")
+  slide(tab, "Twist", 0.99)
+  wait(4s)
+  slide(tab, "Twist", 0.9)
+  tab.pointer_up()
+  expect_others_unturned(tab)
 }

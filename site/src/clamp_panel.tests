@@ -1,7 +1,7 @@
-import test_tabs { BrowserTab, css, wait }
+import test_tabs { BoundingBox, BrowserTab, css, wait }
 
 import ./player {
-  blue_place, clamp_both_sides, open_page, red_place, shows_blue_clamp, shows_red_clamp,
+  blue_place, clamp_both_sides, open_page, pixel_of, red_place, shows_blue_clamp, shows_red_clamp,
 }
 
 with test_tabs
@@ -53,15 +53,9 @@ fn clamp_four_sides(tab: BrowserTab) {
   for _ in 0..2 { tab.press("c") }
 }
 
-fn press_slider(tab: BrowserTab, label: Str) {
-  slide(tab, label, 0.5)
-  tab.pointer_down()
-}
-
-fn slide(tab: BrowserTab, label: Str, share: F64) {
-  slider = css("input[aria-label={label}]")
-  box = tab.bounding_box(slider)
-  tab.point_at(slider, box.width * share, box.height / 2.0)
+// Points at where the slider was, since it may have gone.
+fn slide(tab: BrowserTab, slider: BoundingBox, share: F64) {
+  tab.point_at(css("main"), slider.x + slider.width * share, slider.y + slider.height / 2.0)
 }
 
 fn expect_others_unturned(tab: BrowserTab) {
@@ -76,10 +70,44 @@ test "a slider that twists one clamp off the wire doesn't go on to twist another
   set_time_limit(2m)
   tab = open_page()
   clamp_four_sides(tab)
-  press_slider(tab, "Twist")
-  slide(tab, "Twist", 0.99)
+  slider = tab.bounding_box(css("input[aria-label=Twist]"))
+  slide(tab, slider, 0.5)
+  tab.pointer_down()
+  slide(tab, slider, 0.99)
   wait(4s)
-  slide(tab, "Twist", 0.9)
+  slide(tab, slider, 0.9)
   tab.pointer_up()
   expect_others_unturned(tab)
+}
+
+test "a held key or a spinning wheel that outlasts its clamp leaves the others alone" {
+  set_time_limit(5m)
+  tab = open_page()
+  clamp_four_sides(tab)
+  tab.type("Twist", "450")
+  is_key = each(true, false)
+  if is_key { tab.key_down("d") }
+  for _ in 0..4 {
+    wait(1s)
+    if is_key { tab.key_repeat("d") } else { tab.scroll_by(css("#scene"), 0.0, 100.0) }
+  }
+
+  if is_key { tab.key_up("d") }
+  expect_others_unturned(tab)
+}
+
+test "a finger on a slider doesn't turn the clamp that another finger takes hold of" {
+  set_time_limit(2m)
+  tab = open_page()
+  clamp_both_sides(tab)
+  slider = css("input[aria-label=Roll]")
+  (box, red) = (tab.bounding_box(slider), pixel_of(tab, red_place))
+  tab.finger_down(slider, box.width * 0.5, box.height / 2.0)
+  tab.finger_move(slider, box.width * 0.65, box.height / 2.0)
+  expect tab.value("Roll") != "0"
+  tab.finger_down(css("#scene"), red.x, red.y, finger: 2)
+  tab.finger_up(finger: 2)
+  tab.finger_move(slider, box.width * 0.7, box.height / 2.0)
+  tab.finger_up()
+  expect tab.texts(css(".clamp-chip [aria-pressed=true]")) == ["red"] and tab.value("Roll") == "0"
 }

@@ -19,14 +19,22 @@ pub view ClampPanel() {
         "Release all"
       </button>
     </header>
-    if session.selected is some(selected) {
+    if session.clamp_count > 0 {
       <div class="clamp-chips">
         for color in session.colors_in_use key color.name { <Chip color={color}/> }
       </div>
+    }
+    if session.selected is some(selected) {
+      // Each clamp gets sliders of its own, so that a drag on one can't carry over to the next.
       // An arrow key that works a slider mustn't move the clamp as well.
-      <div on.keydown={if event.key.starts_with("Arrow") { event.stop_propagation() }}>
+      <div
+        key={selected.name}
+        on.keydown={if event.key.starts_with("Arrow") { event.stop_propagation() }}
+      >
         <Sliders color={selected}/>
       </div>
+    } else if session.clamp_count > 0 {
+      <p class="muted">"That clamp slipped off. Choose another, or add one."</p>
     } else {
       <p class="muted">
         "It came out of its bag in two seconds. To get it back in, clamp two sides of the hoop, "

@@ -33,21 +33,20 @@ pub fn press(event: KeyEvent) {
     if not event.repeat or chosen.is_gradual() { perform(chosen) }
   } else if direction_of(event.key) is some(direction) and not (event.alt or event.meta) {
     event.prevent_default()
-    color = session.selected else return
-    offset = direction * stride
-    if event.shift { session.play(:carry(offset)) } else { session.nudge(color, offset: offset) }
+    if event.shift {
+      session.play(:carry(direction * stride))
+    } else if session.selected is some(color) {
+      session.nudge(color, offset: direction * stride)
+    }
   }
 }
 
 fn perform(chosen: Action) {
   if chosen == :add and session.can_add_clamp { session.add_clamp() }
+  if chosen == :next { session.select_next() }
   color = session.selected else return
   match chosen {
-    :add => return
-    :next => session.select(
-      session.colors_in_use.first_where(other => Int(other) > Int(color))
-        else session.colors_in_use[0]
-    )
+    :add | :next => return
     :release => session.play(:release(color))
     :twist(angle) => session.nudge(color, twist: angle)
     :roll(angle) => session.nudge(color, roll: angle)

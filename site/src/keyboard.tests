@@ -87,3 +87,16 @@ test "any key adds, selects and releases the same clamps, however long it's held
 
   expect runaways == []
 }
+
+test "after the selected clamp slips off, N selects another" {
+  set_time_limit(2m)
+  tab = open_page()
+  start_with_clamps(tab, 2)
+  wait(700ms)
+  for _ in 0..2 { tab.press("c") }
+  tab.type("Twist", "450")
+  wait(4s)
+  expect tab.is_visible("That clamp slipped off. Choose another, or add one.")
+  tab.press("n")
+  expect chips(tab) == (["red", "blue", "violet"], ["red"])
+}

@@ -36,12 +36,9 @@ pub live clamp_count = @colors_in_use.size
 pub live can_add_clamp =
   @clamp_count < Color.all.size and not @bout.is_packed and not @bout.is_leaping
 
-// The clamp that the wheel, the keys and the sliders work on.
-pub live selected = if @colors_in_use.has(@last_touched) {
-  some(@last_touched)
-} else {
-  @colors_in_use.last()
-}
+// The clamp that the wheel, the keys and the sliders work on. If it slips off, no other takes its
+// place, since the player may be in the middle of working it.
+pub live selected = if @colors_in_use.has(@last_touched) { some(@last_touched) } else { none }
 
 pub fn start(bag: Bag) { begin(Bout(bag)) }
 
@@ -68,6 +65,11 @@ fn begin(take fresh: Bout) {
 
 pub fn select(color: Color) { @last_touched = color }
 
+pub fn select_next() {
+  first = @colors_in_use.first() else return
+  select(@colors_in_use.first_where(color => Int(color) > Int(@last_touched)) else first)
+}
+
 pub fn play(move: Move) {
   @demonstration = none
   apply(move)
@@ -75,6 +77,7 @@ pub fn play(move: Move) {
 
 fn apply(move: Move) {
   @bout.play(move)
+  if move == :release(@last_touched) and @colors_in_use.last() is some(other) { select(other) }
   if move is :clamp(spot) and @bout.tent.clamps.holds(spot) {
     fanfare.click()
     for color, clamp in @bout.tent.clamps.on_wire {

@@ -32,6 +32,24 @@ test "a double click releases that clamp alone" {
   expect not shows_red_clamp(tab, red_place) and shows_blue_clamp(tab, blue_place)
 }
 
+const beside_red = vector(-0.78, 0.6, 0.0)
+
+fn with_clamps_side_by_side() -> BrowserTab {
+  tab = open_page()
+  clamp_both_sides(tab)
+  hold_and_move(tab, blue_place, beside_red, 10)
+  tab.pointer_up()
+  wait(500ms)
+  tab
+}
+
+test "a tap on each of two clamps that are side by side releases neither" {
+  set_time_limit(2m)
+  tab = with_clamps_side_by_side()
+  for place in [red_place, beside_red] { click_at(tab, place) }
+  expect tab.count(css(".clamp-chip")) == 2
+}
+
 test "a finger pulls the bare wire, which springs back if the touch is canceled" {
   set_time_limit(2m)
   tab = open_page()

@@ -50,6 +50,23 @@ test "a tap on each of two clamps that are side by side releases neither" {
   expect tab.count(css(".clamp-chip")) == 2
 }
 
+test "of any quick taps, only two in a row on one clamp release it" {
+  set_time_limit(5m)
+  tab = with_clamps_side_by_side()
+  var last_tapped = ""
+  for color in [each("red", "blue"), each("red", "blue"), each("red", "blue")] {
+    click_at(tab, if color == "red" { red_place } else { beside_red })
+    still_on = tab.texts(css(".clamp-chip [aria-pressed]"))
+    if color == last_tapped {
+      expect still_on.size == 1 and not still_on.has(color)
+      return
+    }
+
+    expect still_on == ["red", "blue"]
+    last_tapped = color
+  }
+}
+
 test "a finger pulls the bare wire, which springs back if the touch is canceled" {
   set_time_limit(2m)
   tab = open_page()

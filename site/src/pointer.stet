@@ -22,6 +22,7 @@ data Grab { id: Int, target: Target, effect: Effect, x: F64, y: F64, is_drag: Bo
 
 var grab: Grab? = none
 var taps = gestures.Taps.new()
+var last_target: Target? = none
 
 // Pointers that are down on the grass turn the camera.
 var lookers = gestures.Pointers.new()
@@ -111,12 +112,16 @@ fn travel(grab: Grab, event: PointerEvent, point: Vector) -> Vector {
 }
 
 pub fn lift(event: PointerEvent) {
-  if @grab is some(grab) and grab.id == event.id and not grab.is_drag {
-    if grab.target is :wire(spot) { session.play(:clamp(spot)) }
-    if grab.target is :clamp(color) and @taps.is_double(event) { session.play(:release(color)) }
-  }
-
+  if @grab is some(grab) and grab.id == event.id and not grab.is_drag { tap(grab.target, event) }
   cancel(event)
+}
+
+fn tap(target: Target, event: PointerEvent) {
+  // Both halves of a double tap have to land on the same thing.
+  if @last_target != target { @taps = gestures.Taps.new() }
+  @last_target = target
+  if target is :wire(spot) { session.play(:clamp(spot)) }
+  if target is :clamp(color) and @taps.is_double(event) { session.play(:release(color)) }
 }
 
 pub fn cancel(event: PointerEvent) {

@@ -1,4 +1,4 @@
-import test_tabs
+import test_tabs { css, wait }
 
 import ./player { color_of, open_page }
 import ./rules/vector { vector }
@@ -12,4 +12,14 @@ test "the wire and its skin are drawn where the hoop lies" {
   crown = color_of(tab, vector(0.1, 0.62, 0.0))
   expect crown.a > 200 and crown.r > 200 and crown.b > 160
   expect color_of(tab, vector(0.0, 0.0, 1.1)).a == 0
+}
+
+test "the clock keeps time on a screen with 165 frames a second" {
+  set_time_limit(5m)
+  tab = open_page()
+  tab.set_frame_rate(165)
+  wait(100ms)
+  tab.press("c")
+  wait(2s)
+  expect tab.texts(css(".tally dd"))[0] == "2.0 s"
 }

@@ -14,10 +14,10 @@ test "the wire and its skin are drawn where the hoop lies" {
   expect color_of(tab, vector(0.0, 0.0, 1.1)).a == 0
 }
 
-test "the clock keeps time on a screen with 165 frames a second" {
+test "the clock keeps time at any frame rate" {
   set_time_limit(5m)
   tab = open_page()
-  tab.set_frame_rate(165)
+  tab.set_frame_rate(each(30, 60, 100, 165))
   wait(100ms)
   tab.press("c")
   wait(2s)

@@ -19,6 +19,9 @@ pub var burst_count = 0
 var was_wound_up = false
 var last_touched = Color.red
 
+// A frame is seldom a whole number of steps. The difference is made up in the next one.
+var steps_owed = 0.0
+
 // The lesson plays until it's over, or the player makes a move.
 pub var demonstration: Lesson? = none
 pub var had_help = false
@@ -111,7 +114,11 @@ pub fn tick(seconds: F64) {
 
 fn wrestle(seconds: F64) {
   if demonstrated_move(seconds) is some(move) { apply(move) }
-  slipped = @bout.advance((seconds / step_seconds).round().to_int_clamped())
+  @steps_owed += seconds / step_seconds
+  steps = @steps_owed.round()
+  @steps_owed -= steps
+
+  slipped = @bout.advance(steps.to_int_clamped())
   if @was_wound_up and @bout.tent.is_loose() {
     @burst_count += 1
     fanfare.mark(:burst, @bout.tent.wire.hoop.center())

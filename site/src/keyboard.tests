@@ -1,6 +1,9 @@
 import test_tabs { BrowserTab, css, wait }
 
-import ./player { blue_place, open_page, shows_blue_clamp }
+import ./picture/camera { Camera, Orbit }
+import ./player { blue_place, open_page, red_paint, shows_blue_clamp, shows_red_clamp }
+import ./rules/hoop { Hoop }
+import ./rules/vector { vector }
 
 with test_tabs
 
@@ -99,4 +102,37 @@ test "after the selected clamp slips off, N selects another" {
   expect tab.is_visible("That clamp slipped off. Choose another, or add one.")
   tab.press("n")
   expect chips(tab) == (["red", "blue", "violet"], ["red"])
+}
+
+test "the keys choose where a clamp goes" {
+  set_time_limit(2m)
+  tab = open_page()
+  hold(tab, ",", 13)
+  tab.press(".")
+  tab.press("c")
+  wait(100ms)
+  expect shows_red_clamp(tab, Hoop.open().point(12))
+}
+
+test "the keys look around and zoom" {
+  set_time_limit(2m)
+  tab = open_page()
+  tab.press("c")
+  hold(tab, "down", 30)
+  wait(700ms)
+  place = Hoop.open().point(24) + vector(0.0, 0.0, 0.9)
+  for (key, opposite, orbit) in [
+    ("l", "j", Orbit { yaw: 0.3 }),
+    ("i", "k", Orbit { pitch: 0.76 }),
+    ("-", "+", Orbit { zoom: 1.0 / 1.05.powi(5) }),
+  ] {
+    hold(tab, key, 5)
+    wait(100ms)
+    pixel = Camera(orbit, 764.0, 760.0).project(place)
+    expect tab.color_at(css("#scene"), pixel.x, pixel.y) == red_paint
+    expect not shows_red_clamp(tab, place)
+    hold(tab, opposite, 5)
+    wait(100ms)
+    expect shows_red_clamp(tab, place)
+  }
 }

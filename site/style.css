@@ -176,7 +176,7 @@ aside h2 {
 
 aside footer { position: sticky; bottom: 0; margin-top: auto; padding: 0.6rem 0; background: var(--paper) }
 
-.help { width: min(46rem, 94vw); max-width: none }
+.help { width: min(60rem, 94vw); max-width: none }
 .help .columns { --column-width: 16rem; --gap: 2rem }
 .help h3, .help p { margin: 0 0 0.7rem }
 

@@ -28,12 +28,16 @@ pub view Help() {
             <b>"Drag the skin"</b>
             " to carry the tent, clamps and all. The tighter it's wound, the slower you have to go."
           </p>
-          <p><b>"Drag the grass"</b>" to look around, and pinch to zoom."</p>
+          <p><b>"Drag the grass"</b>" to look around. To zoom, pinch, or use the wheel with Ctrl."</p>
         </div>
         <div>
           <h3>"Keyboard"</h3>
           <p>"The arrows move the selected clamp. With Shift, they carry the tent."</p>
-          <shortcuts.Sheet commands={keyboard.commands}/>
+          <shortcuts.Sheet commands={keyboard.clamp_commands}/>
+        </div>
+        <div>
+          <h3>"Keys for the view"</h3>
+          <shortcuts.Sheet commands={keyboard.view_commands}/>
         </div>
       </div>
       <button class="primary" on.click={@is_open = false}>"Back to the tent"</button>

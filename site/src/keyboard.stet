@@ -1,6 +1,7 @@
-// The keys, which can do all that the pointer can to the clamps.
+// The keys, which can do all that the pointer can, except pull the wire by hand.
 import widgets/shortcuts { Command }
 
+import ./rules/tent { Way }
 import ./rules/vector { Vector, up }
 import ./session
 import ./viewpoint
@@ -9,12 +10,29 @@ import ./viewpoint
 const stride = 0.03
 const notch = 15.0.to_radians()
 
-pub type Action = add | next | release | twist(F64) | roll(F64) | raise(F64)
+// One press turns the view as much as a drag of this many pixels, or zooms it by this factor.
+const glance = 10.0
+const zoom_step = 1.05
+
+pub type Action =
+  | add
+  | next
+  | release
+  | twist(F64)
+  | roll(F64)
+  | raise(F64)
+  | move_mark(Way)
+  | look(dx: F64, dy: F64)
+  | zoom(scale: F64)
 
 // Only these go on for as long as their key is held.
-fn Action.is_gradual(self) -> Bool { self is :twist(_) | :roll(_) | :raise(_) }
+fn Action.is_gradual(self) -> Bool {
+  self is :twist(_) | :roll(_) | :raise(_) | :move_mark(_) | :look(_, _) | :zoom(_)
+}
 
-pub const commands: List<Command<Action>> = [
+pub const clamp_commands: List<Command<Action>> = [
+  Command { id: :move_mark(:onward), label: "Move the white ring", keys: "." },
+  Command { id: :move_mark(:back), label: "Move it back", keys: "," },
   Command { id: :add, label: "Add a clamp", keys: "c" },
   Command { id: :next, label: "Select the next clamp", keys: "n" },
   Command { id: :release, label: "Release it", keys: "x" },
@@ -25,6 +43,20 @@ pub const commands: List<Command<Action>> = [
   Command { id: :raise(stride), label: "Raise it", keys: "w" },
   Command { id: :raise(-stride), label: "Lower it", keys: "s" },
 ]
+
+pub const view_commands: List<Command<Action>> = [
+  Command { id: :look(glance, 0.0), label: "Walk round to the left", keys: "j" },
+  Command { id: :look(-glance, 0.0), label: "Walk round to the right", keys: "l" },
+  Command { id: :look(0.0, glance), label: "Look from higher", keys: "i" },
+  Command { id: :look(0.0, -glance), label: "Look from lower", keys: "k" },
+  Command { id: :zoom(zoom_step), label: "Zoom in", keys: "plus" },
+  Command { id: :zoom(1.0 / zoom_step), label: "Zoom out", keys: "-" },
+]
+
+// On many keyboards, a plus takes Shift.
+const commands = clamp_commands
+  + view_commands
+  + [Command { id: Action.zoom(zoom_step), label: "Zoom in", keys: "shift+plus" }]
 
 var listener = shortcuts.Listener()
 
@@ -42,15 +74,17 @@ pub fn press(event: KeyEvent) {
 }
 
 fn perform(chosen: Action) {
-  if chosen == :add and session.can_add_clamp { session.add_clamp() }
-  if chosen == :next { session.select_next() }
-  color = session.selected else return
-  match chosen {
-    :add | :next => return
-    :release => session.play(:release(color))
-    :twist(angle) => session.nudge(color, twist: angle)
-    :roll(angle) => session.nudge(color, roll: angle)
-    :raise(meters) => session.nudge(color, offset: up * meters)
+  match (chosen, session.selected) {
+    (:move_mark(way), _) if session.can_add_clamp => session.play(:move_mark(way))
+    (:add, _) if session.can_add_clamp => session.add_clamp()
+    (:next, _) => session.select_next()
+    (:release, some(color)) => session.play(:release(color))
+    (:twist(angle), some(color)) => session.nudge(color, twist: angle)
+    (:roll(angle), some(color)) => session.nudge(color, roll: angle)
+    (:raise(meters), some(color)) => session.nudge(color, offset: up * meters)
+    (:look(dx, dy), _) => viewpoint.turn(dx, dy, 1.0)
+    (:zoom(scale), _) => viewpoint.turn(0.0, 0.0, scale)
+    else => return
   }
 }
 

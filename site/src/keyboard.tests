@@ -78,10 +78,10 @@ test "any key adds, selects and releases the same clamps, however long it's held
   set_time_limit(5m)
   tab = open_page()
   var runaways = List<Text>()
-  for command in commands {
+  for command in clamp_commands + view_commands {
     outcomes = [1, 2].map(presses => {
       start_with_clamps(tab, 2)
-      hold(tab, command.keys, presses)
+      hold(tab, command.keys.replace("plus", "+"), presses)
       chips(tab)
     })
 
@@ -135,4 +135,10 @@ test "the keys look around and zoom" {
     wait(100ms)
     expect shows_red_clamp(tab, place)
   }
+
+  hold(tab, "-", 5)
+  tab.key_down("shift")
+  hold(tab, "+", 5)
+  wait(100ms)
+  expect shows_red_clamp(tab, place)
 }

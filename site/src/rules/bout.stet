@@ -5,7 +5,7 @@ import ./clamps { Color, hold_the_same_points, slipped_only }
 import ./hoop { Spot, is_clean_move, is_clean_trip }
 import ./measure { Extent, is_inside, measure }
 import ./packing
-import ./tent { Tent }
+import ./tent { Tent, Way }
 import ./vector { Vector, across, up, zero }
 import ./wire { step_seconds }
 
@@ -14,6 +14,7 @@ const open_energy = 2.0
 
 // All that a player can do.
 pub type Move =
+  | move_mark(Way)
   | clamp(Spot)
   | aim(Color, Pose)
   | release(Color)
@@ -68,6 +69,7 @@ pub fn Bout.play(edit self, move: Move) {
 
   if @is_packed or @is_leaping { return }
   match move {
+    :move_mark(way) => @tent.move_mark(way)
     :clamp(spot) => _ = @tent.clamp(spot)
     :aim(color, goal) => @tent.aim(color, goal)
     :release(color) => @tent.release(color)

@@ -30,10 +30,14 @@ const hand_strength = 45.0
 // A bare hand pulls one point along, and lets it swivel.
 pub data Hand { spot: Spot, goal: Vector }
 
+pub type Way = onward | back
+
 pub type Tent {
   pub readonly wire: Wire,
   pub readonly clamps: Clamps,
   pub readonly hand: Hand?,
+  // Where the player has moved the mark to, since the last clamp went on.
+  chosen_spot: Spot? = none,
   // How long it has stayed wound up, though it's free to open.
   seconds_stuck: F64 = 0.0,
 }
@@ -53,6 +57,7 @@ pub fn Tent.clamp(edit self, spot: Spot) -> Color? {
   claim clamps.added_only(spot, old @clamps, @clamps)
 
   color = try @clamps.attach(@wire, spot)
+  @chosen_spot = none
   if @clamps.on_wire.size == 2 { @begin_fold() }
   color
 }
@@ -69,17 +74,29 @@ fn Tent.begin_fold(edit self) {
   }
 }
 
-// A good place for another clamp: the side away from the bag, and then as far as can be from the
-// others.
+// The place for another clamp. Unless the player has chosen one, it's the side away from the bag,
+// and then as far as can be from the others.
 pub fn Tent.suggested_spot(self) -> Spot {
+  if @chosen_spot is some(chosen) { return chosen }
   taken = @clamps.on_wire.values().map(clamp => clamp.spot)
   if taken.is_empty() { return spots.min_by(spot => @wire.hoop.point(spot).x) else 0 }
   spots.max_by(spot => taken.map(other => spots_between(spot, other)).min() else 0) else 0
 }
 
-// Only the first two clamps have their places marked, since two are enough to fold it.
+// Only the first two clamps have their places marked unasked, since two are enough to fold it.
 pub fn Tent.marked_spot(self) -> Spot? {
-  if @is_loose() { @suggested_spot() } else { none }
+  if @is_loose() { @suggested_spot() } else { @chosen_spot }
+}
+
+// Moves the mark along the wire, to the next point that's free.
+pub fn Tent.move_mark(edit self, way: Way) {
+  var spot = @suggested_spot()
+  for _ in 0..segment_count {
+    spot = if way == :onward { hoop.next(spot) } else { hoop.previous(spot) }
+    if not @clamps.holds(spot) { break }
+  }
+
+  @chosen_spot = spot
 }
 
 fn spots_between(a: Spot, b: Spot) -> Int { min((a - b).abs(), segment_count - (a - b).abs()) }

@@ -16,6 +16,16 @@ test "on a phone, the tent and the sliders are in view together" {
   expect not tab.bounding_box(css("h1")).overlaps(tab.bounding_box(css(".gauges")))
 }
 
+test "on a small screen, the help opens at its top" {
+  set_time_limit(2m)
+  tab = open_page()
+  (width, height) = each((390, 720), (720, 390))
+  tab.resize(width, height)
+  tab.click("How to play")
+  wait(500ms)
+  expect tab.bounding_boxes(css(".help h3"))[0].y > 0.0
+}
+
 test "the page stands up to random presses" {
   set_time_limit(5m)
   open_page().run_random_steps(30)

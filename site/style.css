@@ -178,6 +178,7 @@ aside footer { position: sticky; bottom: 0; margin-top: auto; padding: 0.6rem 0;
 
 .help { width: min(60rem, 94vw); max-width: none }
 .help .columns { --column-width: 16rem; --gap: 2rem }
+.help h3 { outline: none }
 .help h3, .help p { margin: 0 0 0.7rem }
 
 /* On a phone the stage stays in view, and the panel scrolls beneath it with the clamps first. */

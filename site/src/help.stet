@@ -14,7 +14,8 @@ pub view Help() {
     <dialog.Dialog class="help" aria-label="Controls" on.close={@is_open = false}>
       <div class="columns">
         <div>
-          <h3>"Mouse or finger"</h3>
+          // Otherwise the button would get the focus, and a small screen would scroll down to it.
+          <h3 tabindex="-1" autofocus>"Mouse or finger"</h3>
           <p><b>"Tap the wire"</b>" to clamp it, or drag it to pull by hand."</p>
           <p>
             <b>"Drag a clamp"</b>

@@ -29,7 +29,9 @@ pub view Help() {
             <b>"Drag the skin"</b>
             " to carry the tent, clamps and all. The tighter it's wound, the slower you have to go."
           </p>
-          <p><b>"Drag the grass"</b>" to look around. To zoom, pinch, or use the wheel with Ctrl."</p>
+          <p>
+            <b>"Drag the grass"</b>" to look around. To zoom, pinch, or use the wheel with Ctrl."
+          </p>
         </div>
         <div>
           <h3>"Keyboard"</h3>

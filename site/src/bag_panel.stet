@@ -54,7 +54,7 @@ view Gauge(label: Str, size: Int, limit: Int, full: Int) {
 }
 
 pub view Victory() {
-  (bag, extent, seconds) = (session.bout.bag, session.bout.extent, session.bout.seconds)
+  (bag, extent, seconds) = (session.bout.bag, session.bout.extent, session.bout.seconds())
 
   <div class="victory">
     <h2>"Zipped!"</h2>

@@ -11,7 +11,7 @@ pub live card = @saved.value
 task record_time {
   run while session.bout.is_packed and not session.had_help
 
-  (bag, seconds) = (session.bout.bag, session.bout.seconds)
+  (bag, seconds) = (session.bout.bag, session.bout.seconds())
   @saved.change(it => it.add_time(bag, seconds))
 }
 

@@ -7,6 +7,7 @@ import ./measure { Extent, is_inside, measure }
 import ./packing
 import ./tent { Tent, Way }
 import ./vector { Vector, across, up, zero }
+import ./weather { Gust, Weather, gust_at }
 import ./wire { step_seconds }
 
 // A tent with fewer joules than this in it has opened.
@@ -25,12 +26,13 @@ pub type Move =
 pub type Bout {
   pub readonly tent: Tent,
   pub readonly bag: Bag,
+  pub readonly weather: Weather,
   pub readonly extent: Extent,
   pub readonly is_packed: Bool = false,
   // An unzipped tent can't be caught until it has opened, or it could go straight back in.
   pub readonly is_leaping: Bool = false,
-  // The clock starts with the first clamp.
-  pub readonly seconds: F64 = 0.0,
+  // The clock counts steps, and starts with the first clamp.
+  pub readonly clock: Int = 0,
 }
   claim @extent == measure(@tent.wire.hoop)
   // A packed tent's measurements fit the bag, and no part of its wire sticks out.
@@ -43,14 +45,27 @@ pub type Bout {
   claim if @is_packed { packing.nothing_sticks_out(@tent.wire.hoop, @bag) }
   claim if @is_leaping { not @is_packed and @tent.clamps.on_wire.size == 0 }
 
-pub fn Bout.new(chosen: Bag) -> Bout {
+pub fn Bout.new(chosen: Bag, weather: Weather = :calm) -> Bout {
+  claim result.bag == chosen and result.weather == weather and result.clock == 0
+
   tent = Tent()
-  Bout { extent: measure(tent.wire.hoop), tent, bag: chosen }
+  Bout { extent: measure(tent.wire.hoop), tent, bag: chosen, weather }
+}
+
+pub fn Bout.seconds(self) -> F64 { F64(@clock) * step_seconds }
+
+// The gust that's blowing, or that has been announced.
+pub fn Bout.gust(self) -> Gust? {
+  claim if @is_packed or @clock == 0 { result is none }
+  claim if not @is_packed { result == gust_at(@weather, @clock) }
+
+  if @is_packed { none } else { gust_at(@weather, @clock) }
 }
 
 pub fn Bout.play(edit self, move: Move) {
   // No move touches the wire itself. It only answers to forces, as time passes.
   claim identical(@tent.wire, old @tent.wire)
+  claim @bag == old @bag and @weather == old @weather and @clock == old @clock
   claim if move is :release(color) and not @is_packed {
     clamps.released_only(color, old @tent.clamps, @tent.clamps)
   }
@@ -83,6 +98,10 @@ pub fn Bout.play(edit self, move: Move) {
 pub fn Bout.advance(edit self, steps: Int) -> List<Color> {
   claim is_clean_trip(old @tent.wire.hoop, @tent.wire.hoop, steps)
   claim slipped_only(result, old @tent.clamps, @tent.clamps)
+  claim @bag == old @bag and @weather == old @weather
+
+  spec has_begun = old @clock > 0 or (old @tent.clamps).on_wire.size > 0
+  claim @clock == old @clock + if has_begun and not old @is_packed { steps } else { 0 }
   claim if old @is_packed { identical(self, old self) }
   claim if not old @is_packed {
     @is_packed
@@ -92,7 +111,7 @@ pub fn Bout.advance(edit self, steps: Int) -> List<Color> {
   claim @is_leaping == (old @is_leaping and @tent.wire.stored_energy() >= 2.0)
 
   if @is_packed { return [] }
-  if @seconds > 0.0 or @tent.clamps.on_wire.size > 0 { @seconds += F64(steps) * step_seconds }
+  if @clock > 0 or @tent.clamps.on_wire.size > 0 { @clock += steps }
   slipped = @tent.advance(steps)
   @is_leaping = @is_leaping and @tent.wire.stored_energy() >= open_energy
   @extent = measure(@tent.wire.hoop)
@@ -106,9 +125,10 @@ pub fn Bout.advance(edit self, steps: Int) -> List<Color> {
 pub fn Bout.unzipped(self) -> Bout {
   claim is_clean_move(@tent.wire.hoop, result.tent.wire.hoop)
   claim result.is_leaping
+  claim result.bag == @bag and result.weather == @weather and result.clock == 0
 
   tent = @tent.thrown_from(bag.position + up * (@bag.height() + 0.3))
-  Bout { extent: measure(tent.wire.hoop), tent, bag: @bag, is_leaping: true }
+  Bout { extent: measure(tent.wire.hoop), tent, bag: @bag, weather: @weather, is_leaping: true }
 }
 
 // Only a tent in two clamps or more can be offered. A loose one would leap straight out.

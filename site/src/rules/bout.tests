@@ -50,7 +50,7 @@ test "loose coils go in the holdall, but stop at the rim of the smallest bag" {
 test "coils that fit aren't packed if they reach the bag in only one clamp" {
   var bout = coiled_for(:hamper, 0.66), a_moment_before = copy bout
   while not bout.is_packed {
-    expect bout.seconds < 15.0
+    expect bout.seconds() < 15.0
     bout.play(:carry(vector(0.012, 0.0, 0.0)))
     a_moment_before = copy bout
     _ = bout.advance(24)
@@ -70,7 +70,7 @@ test "an unzipped tent leaps out of its bag, and opens with no stretch or kink o
   expect bout.is_packed
 
   rematch = bout.unzipped()
-  expect not rematch.is_packed and rematch.bag == bout.bag and rematch.seconds == 0.0
+  expect not rematch.is_packed and rematch.bag == bout.bag and rematch.seconds() == 0.0
   var thrown = copy rematch.tent
   expect thrown.clamps.on_wire.size == 0
   expect across(thrown.wire.hoop.center() - bag.position, up).length() < 0.001
@@ -87,7 +87,7 @@ test "however soon it's grabbed, a bout's tent has been open by the time that it
   for fresh in [Bout(:hamper), won.unzipped()] {
     for first_try in [0, 3, 12, 40] {
       var bout = copy fresh, least_energy = fresh.tent.wire.stored_energy(), frame = 0
-      while bout.seconds == 0.0 {
+      while bout.seconds() == 0.0 {
         expect frame < 3 * 60
         least_energy = min(least_energy, bout.tent.wire.stored_energy())
         if frame >= first_try { bout.play(:clamp(24)) }
@@ -107,7 +107,7 @@ test "the clock starts with the first clamp, and runs on without it" {
   _ = bout.advance(144)
   bout.play(:release(:red))
   _ = bout.advance(144)
-  expect bout.seconds.is_near(0.2, 1e-9)
+  expect bout.seconds().is_near(0.2, 1e-9)
 }
 
 test "coils that are carried against the edge of the pitch still fit their bag" {
@@ -175,4 +175,35 @@ test "turning a clamp leaves it where it is, wherever on the wire it went on" {
   // A second clamp lifts its point to 60 cm, if it's lower.
   point = bout.tent.wire.hoop.point(0)
   expect (goals(bout)[1] - vector(point.x, max(point.y, 0.6), point.z)).length() < 1e-6
+}
+
+fn report_of(bout: Bout) -> Text {
+  gust = bout.gust() else return "still"
+  "{if gust.is_blowing() { "gust" } else { "warning" }} {gust.bearing}"
+}
+
+test "gusts wait for the first clamp, and then keep their times at any frame rate" {
+  set_time_limit(5m)
+  var bout = Bout(:hamper, weather: :gale)
+  for _ in 0..30 {
+    _ = bout.advance(1440)
+    expect bout.seconds() == 0.0 and bout.gust() is none
+  }
+
+  bout.play(:clamp(24))
+  steps = each(72, 9)
+  var changes = List<Text>()
+  while bout.seconds() < 18.0 {
+    before = report_of(bout)
+    expect bout.advance(steps) == []
+    if report_of(bout) != before {
+      changes.push("{bout.seconds().to_fixed(2)} {report_of(bout)}")
+    }
+  }
+
+  expect changes.chunks(3).map(three => three.join(", ")) == [
+    "1.50 warning 0, 3.00 gust 0, 5.00 still",
+    "7.50 warning 3, 9.00 gust 3, 11.00 still",
+    "13.50 warning 6, 15.00 gust 6, 17.00 still",
+  ]
 }

@@ -111,8 +111,9 @@ pub fn Bout.advance(edit self, steps: Int) -> List<Color> {
   claim @is_leaping == (old @is_leaping and @tent.wire.stored_energy() >= 2.0)
 
   if @is_packed { return [] }
-  if @clock > 0 or @tent.clamps.on_wire.size > 0 { @clock += steps }
-  slipped = @tent.advance(steps)
+  is_running = @clock > 0 or @tent.clamps.on_wire.size > 0
+  slipped = @tent.advance(steps, weather: if is_running { @weather } else { :calm }, clock: @clock)
+  if is_running { @clock += steps }
   @is_leaping = @is_leaping and @tent.wire.stored_energy() >= open_energy
   @extent = measure(@tent.wire.hoop)
   @is_packed = @is_at_bag() and @bag.accepts(@extent)

@@ -56,19 +56,26 @@ pub fn Clamp.turn(self, direction: Vector) -> Vector {
   turned(turned(direction, @first_frame.tangent, @pose.roll), @outward, @pose.twist)
 }
 
-// Moves the clamp on by one step, and returns what it does to the wire.
-pub fn Clamp.step(edit self, wire: Wire, stored_energy: F64) -> Push {
+// How far it goes in the next step.
+pub fn Clamp.travel(self) -> Vector {
+  limited((@goal.position - @pose.position) * eagerness, top_speed * step_seconds)
+}
+
+// Moves the clamp on by one step, and returns what it does to the wire. The wear is the wind's, in
+// grips a second.
+pub fn Clamp.step(edit self, wire: Wire, stored_energy: F64, wear: F64) -> Push {
   claim @spot == old @spot and result.spot == @spot
   claim identical(@goal, old @goal)
 
-  travel = limited((@goal.position - @pose.position) * eagerness, top_speed * step_seconds)
+  travel = @travel()
   @pose.position += travel
   @pose.roll += turn_toward(@pose.roll, @goal.roll)
   @pose.twist += turn_toward(@pose.twist, @goal.twist)
 
   push = @push(wire)
   haste = travel.length() / step_seconds * stored_energy / haste_limit
-  @bear(max(haste, max(push.force.length() / force_limit, push.torque.length() / torque_limit)))
+  load = max(haste, max(push.force.length() / force_limit, push.torque.length() / torque_limit))
+  @bear(load, wear)
   push
 }
 
@@ -92,8 +99,10 @@ fn Clamp.push(self, wire: Wire) -> Push {
   }
 }
 
-fn Clamp.bear(edit self, load: F64) {
+// The grip can't come back while the wind is working at it.
+fn Clamp.bear(edit self, load: F64, wear: F64) {
   @load += (load - @load) * eagerness
-  change = if @load > 1.0 { (@load - 1.0) * slip_rate } else { -recovery_rate }
-  @slip = max(0.0, @slip + change * step_seconds)
+  recovery = if wear > 0.0 { 0.0 } else { recovery_rate }
+  change = if @load > 1.0 { (@load - 1.0) * slip_rate } else { -recovery }
+  @slip = max(0.0, @slip + (change + wear) * step_seconds)
 }

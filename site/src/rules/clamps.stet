@@ -82,7 +82,7 @@ pub fn Clamps.aim(edit self, color: Color, goal: Pose) {
   if edit @on_wire.get(color) is some(clamp) { clamp.goal = goal }
 }
 
-pub fn Clamps.step(edit self, wire: Wire, stored_energy: F64) -> List<Push> {
+pub fn Clamps.step(edit self, wire: Wire, stored_energy: F64, wear: F64) -> List<Push> {
   claim slipped_only([], old self, self)
 
   // Every clamp acts on its point, and nothing acts on a point that has been freed.
@@ -93,7 +93,9 @@ pub fn Clamps.step(edit self, wire: Wire, stored_energy: F64) -> List<Push> {
   for done, color in Color.all {
     invariant every other: Color { Int(other) >= done or is_pushed(@spot_of(other), pushes) }
 
-    if edit @on_wire.get(color) is some(clamp) { pushes.push(clamp.step(wire, stored_energy)) }
+    if edit @on_wire.get(color) is some(clamp) {
+      pushes.push(clamp.step(wire, stored_energy, wear))
+    }
   }
 
   pushes

@@ -4,7 +4,9 @@ import math { tau }
 import ./clamp { Pose }
 import ./clamps { Clamps, Color, hold_the_same_points, slipped_only }
 import ./hoop { Spot, is_clean_move, is_clean_trip, open_radius, segment_count, spots, wire_radius }
-import ./vector { Vector, across, limited, up }
+import ./vector { Vector, across, limited, up, zero }
+import ./weather { Gust, Weather, gust_at }
+import ./wind { Stance }
 import ./wire { Push, Wire, step_seconds }
 
 // Clamps lift the tent to this height, where it has room to buckle.
@@ -19,6 +21,9 @@ pub const most_turn = 1.25 * tau
 
 // A tent that's let go with more joules than this in it bursts, and doesn't just flop.
 const bursting_energy = 20.0
+
+// Three coils hold this many.
+const coiled_energy = 57.0
 
 // A loose tent that's still wound up after this many seconds is pushed open harder and harder.
 const patience = 0.3
@@ -148,14 +153,36 @@ pub fn Tent.is_wound_up(self) -> Bool {
   not @is_loose() and @wire.stored_energy() > bursting_energy
 }
 
+// The share of the grip that a gust at its height would take each second, if the tent is wound up.
+pub fn Tent.wear_rate(self, weather: Weather) -> F64 {
+  tightness = (@wire.stored_energy() - bursting_energy) / (coiled_energy - bursting_energy)
+  wind.wear_rate(weather, tightness, @stance())
+}
+
+pub fn Tent.stance(self) -> Stance {
+  clamp_count = @clamps.on_wire.size
+  var travel = zero, height = 0.0
+  for _, clamp in @clamps.on_wire {
+    travel += across(clamp.travel(), up) / F64(clamp_count)
+    height += clamp.pose.position.y / F64(clamp_count)
+  }
+
+  Stance { speed: travel.length() / step_seconds, clamp_count, height }
+}
+
 // A clamp can go on wire that's out of reach. It may then stay that far out, but go no further.
 fn within_reach(point: Vector, from: Vector = up) -> Vector {
   limited(across(point, up), max(furthest_reach, across(from, up).length()))
     + up * point.y.clamp(min(wire_radius, from.y), max(highest_reach, from.y))
 }
 
-// Returns the clamps that slipped off.
-pub fn Tent.advance(edit self, steps: Int) -> List<Color> {
+// Returns the clamps that slipped off. The clock is the bout's, before the first of these steps.
+pub fn Tent.advance(
+  edit self,
+  steps: Int,
+  weather: Weather = :calm,
+  clock: Int = 0,
+) -> List<Color> {
   claim is_clean_trip(old @wire.hoop, @wire.hoop, steps)
   claim slipped_only(result, old @clamps, @clamps)
   claim @clamps.on_wire.size <= old @clamps.on_wire.size
@@ -164,14 +191,14 @@ pub fn Tent.advance(edit self, steps: Int) -> List<Color> {
   for done in 0..steps {
     invariant is_clean_trip(old @wire.hoop, @wire.hoop, done)
 
-    if @step() is some(color) { slipped.push(color) }
+    if @step(gust_at(weather, clock + done)) is some(color) { slipped.push(color) }
   }
 
   slipped
 }
 
 // Returns the clamp that slipped off, if one did.
-fn Tent.step(edit self) -> Color? {
+fn Tent.step(edit self, gust: Gust?) -> Color? {
   claim is_clean_move(old @wire.hoop, @wire.hoop)
   claim slipped_only(if result is some(color) { [color] } else { [] }, old @clamps, @clamps)
 
@@ -186,11 +213,27 @@ fn Tent.step(edit self) -> Color? {
   is_stuck = is_free and energy > bursting_energy
   @seconds_stuck = if is_stuck { @seconds_stuck + step_seconds } else { 0.0 }
 
-  var pushes = @clamps.step(@wire, energy)
+  (wear, shoves) = @buffeting(gust)
+  var pushes = @clamps.step(@wire, energy, wear)
   if @hand is some(hand) { pushes.push(hand.push(@wire)) }
   if is_free { pushes += unfurling(@wire, @seconds_stuck) }
+  pushes += shoves
   @wire.step(pushes)
   @clamps.drop_slipped()
+}
+
+// What the wind does just now, to the grip and to the wire.
+fn Tent.buffeting(self, forecast: Gust?) -> (F64, List<Push>) {
+  claim if not (forecast is some(gust) and gust.is_blowing()) {
+    result.0 == 0.0 and result.1.is_empty()
+  }
+
+  claim if @wire.stored_energy() <= 20.0 { result.0 == 0.0 }
+
+  gust = forecast else return (0.0, [])
+  if not gust.is_blowing() { return (0.0, []) }
+  wear = if @is_wound_up() { @wear_rate(gust.weather) * gust.swell() } else { 0.0 }
+  (wear, wind.shoves(gust, @wire.hoop, @clamps.on_wire.size))
 }
 
 fn Hand.push(self, wire: Wire) -> Push {

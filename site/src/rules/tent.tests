@@ -17,7 +17,7 @@ pub fn wait(edit tent: Tent, seconds: F64, most_bend: F64 = 90.0) -> ignorable L
   slipped
 }
 
-fn expect_no_stretch_or_kink(joints: [Vector], most_bend: F64) {
+pub fn expect_no_stretch_or_kink(joints: [Vector], most_bend: F64) {
   for i, joint in joints {
     (behind, ahead) = (joint - joints[(i + 47) % 48], joints[(i + 1) % 48] - joint)
     expect ahead.length().is_near(segment_length, 0.1 * segment_length)
@@ -174,7 +174,7 @@ test "a hand drags the tent, which slides back to its pitch afterward" {
 
 // Wrenching can wind the wire between two clamps into a tight curl. At this bend, the far ends of a
 // joint's two segments are still 6 cm apart.
-const tightest_curl = 150.0
+pub const tightest_curl = 150.0
 
 pub fn wrench(edit tent: Tent, edit dice: random.Rng) {
   color = tent.clamp(dice.below(segment_count)) else :red
@@ -182,7 +182,7 @@ pub fn wrench(edit tent: Tent, edit dice: random.Rng) {
   tent.aim(color, turned_anyhow(position, edit dice))
 }
 
-fn turned_anyhow(position: Vector, edit dice: random.Rng) -> Pose {
+pub fn turned_anyhow(position: Vector, edit dice: random.Rng) -> Pose {
   Pose { position, roll: (dice.float() - 0.5) * 3.0 * tau, twist: (dice.float() - 0.5) * 3.0 * tau }
 }
 
@@ -213,7 +213,7 @@ fn linking_number(wire: Wire) -> F64 {
   angle / tau
 }
 
-fn expect_sound(tent: Tent) {
+pub fn expect_sound(tent: Tent) {
   expect linking_number(tent.wire).abs() < 0.1
   for spot in 0..segment_count {
     expect tent.wire.frames[spot].tangent.dot(tent.wire.frames[hoop.next(spot)].tangent) > 0.0

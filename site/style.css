@@ -127,9 +127,9 @@ aside h2 {
   text-transform: uppercase;
 }
 
-.bags, .shapes { display: grid; grid-template-columns: repeat(3, 1fr); gap: 0.4rem }
+.bags, .weathers, .shapes { display: grid; grid-template-columns: repeat(3, 1fr); gap: 0.4rem }
 
-.bags button, .shapes li {
+.bags button, .weathers button, .shapes li {
   display: grid;
   justify-content: center;
   justify-items: center;
@@ -140,9 +140,10 @@ aside h2 {
   background: white;
 }
 
-.bags [aria-pressed="true"], .shapes .current { border-color: var(--ink); background: #ffeeb8 }
+:is(.bags, .weathers) [aria-pressed="true"], .shapes .current { border-color: var(--ink); background: #ffeeb8 }
 
-.bags b { font-size: 0.8rem }
+.bags b, .weathers b { font-size: 0.8rem }
+.weathers button { grid-auto-flow: column; align-items: center; gap: 0.35rem }
 .shapes { margin: 0; padding: 0; font-size: 0.72rem }
 .shapes svg { width: 3.4rem; fill: none; stroke: #a9a18c; stroke-width: 2.5; stroke-linejoin: round }
 .shapes .made svg { fill: #ffb03a; stroke: var(--ink) }

@@ -1,13 +1,14 @@
-// The choice of bag, and how the tent measures up to it.
+// The choice of bag and weather, and how the tent measures up to the bag.
 import icons { Icon }
 
 import ./rules/bag { Bag }
+import ./rules/weather { Weather }
 import ./session
 import ./trophies
 
 pub view BagPanel() {
   <section>
-    <h2>"Bag"</h2>
+    <h2>"Bag and weather"</h2>
     <div class="bags">
       for bag in Bag.all {
         <button
@@ -18,7 +19,7 @@ pub view BagPanel() {
         >
           <b>{bag.title}</b>
           <small>"{bag.width} × {bag.thickness} cm"</small>
-          if trophies.card.best_for(bag) is some(seconds) {
+          if trophies.card.best_for(bag, session.bout.weather) is some(seconds) {
             <small class="best success">"Best {seconds.to_fixed(1)} s"</small>
           } else {
             <small class="best muted">"Not packed"</small>
@@ -26,7 +27,28 @@ pub view BagPanel() {
         </button>
       }
     </div>
+    <div class="weathers">
+      for weather in Weather.all {
+        <button
+          class="plain"
+          aria-pressed={session.bout.weather == weather}
+          on.click={
+            if session.bout.weather != weather or session.bout.is_packed {
+              session.start_in(weather)
+            }
+          }
+        >
+          <Icon name={icon_of(weather)}/><b>{weather.title}</b>
+        </button>
+      }
+    </div>
   </section>
+}
+
+table icon_of(weather: Weather) -> icons.Drawing {
+  :calm   => icons.sun
+  :breezy => icons.wind
+  :gale   => icons.tornado
 }
 
 pub view Gauges() {
@@ -55,9 +77,11 @@ view Gauge(label: Str, size: Int, limit: Int, full: Int) {
 
 pub view Victory() {
   (bag, extent, seconds) = (session.bout.bag, session.bout.extent, session.bout.seconds())
+  weather = session.bout.weather
 
   <div class="victory">
     <h2>"Zipped!"</h2>
+    <b>"{bag.title} · {weather.title}"</b>
     <p role="status">
       "{extent.width} cm wide and {extent.thickness} cm thick, in {seconds.to_fixed(1)} s."
     </p>
@@ -67,6 +91,15 @@ pub view Victory() {
       } else if bag.next_smaller() is some(smaller) {
         <button class="primary" autofocus on.click={session.start(smaller)}>
           "Try a smaller bag"
+        </button>
+      }
+      if bag.next_smaller() is none and weather.next_up() is some(wilder) {
+        <button
+          class.primary={not session.had_help}
+          autofocus={not session.had_help}
+          on.click={session.start_in(wilder)}
+        >
+          "Try {wilder.title}"
         </button>
       }
       <button on.click={session.unzip()}>"Unzip it"</button>

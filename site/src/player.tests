@@ -77,3 +77,13 @@ pub fn ease_to_bag(tab: BrowserTab) {
   tab.pointer_up()
   wait(2s)
 }
+
+// The tent is slack until the first gust is over. It's at the bag just as the second begins.
+pub fn pack_between_gusts(tab: BrowserTab) {
+  fold(tab, "0")
+  tab.type("Twist", "360")
+  wait(2500ms)
+  hold_and_move(tab, bundle_place, above_bag, 20)
+  tab.pointer_up()
+  wait(2s)
+}

@@ -10,6 +10,7 @@ import ./rules/hoop { Hoop }
 import ./rules/lesson { Lesson }
 import ./rules/shape { shape_of }
 import ./rules/vector { Vector, up, zero }
+import ./rules/weather { Weather }
 import ./rules/wire { step_seconds }
 
 pub var bout = Bout(:hamper)
@@ -43,7 +44,8 @@ pub live can_add_clamp =
 // place, since the player may be in the middle of working it.
 pub live selected = if @colors_in_use.has(@last_touched) { some(@last_touched) } else { none }
 
-pub fn start(bag: Bag) { begin(Bout(bag)) }
+pub fn start(bag: Bag) { begin(Bout(bag, weather: @bout.weather)) }
+pub fn start_in(weather: Weather) { begin(Bout(@bout.bag, weather: weather)) }
 
 pub fn show_me() {
   start(@bout.bag)

@@ -1,6 +1,6 @@
 import test_tabs { css, wait }
 
-import ./player { ease_to_bag, fold, open_page }
+import ./player { ease_to_bag, fold, open_page, pack_between_gusts }
 
 with test_tabs
 
@@ -40,4 +40,34 @@ test "catching the lesson's tent as it's unzipped earns nothing" {
   wait(2s)
   expect tab.texts(css(".best")) == ["Not packed", "Not packed", "Not packed"]
   expect tab.count(css(".made")) == 0
+}
+
+test "times from before there was weather are the calm's, and each weather keeps its own" {
+  set_time_limit(5m)
+  tab = open_page()
+  tab.store(:local, "scorecard", `{"best_seconds":{"hamper":12.3},"shapes":["saddle"]}`)
+  tab.reload()
+  expect tab.texts(css(".best")) == ["Best 12.3 s", "Not packed", "Not packed"]
+  expect tab.texts(css(".made b")) == ["Saddle"]
+  for weather in ["Gale", "Breezy"] {
+    tab.click(weather)
+    expect tab.texts(css(".best")) == ["Not packed", "Not packed", "Not packed"]
+  }
+
+  pack_between_gusts(tab)
+  time = tab.texts(css(".tally dd"))[0]
+
+  // The weather that's chosen while the tent lies packed mustn't get its time.
+  tab.click("Gale")
+  tab.reload()
+  expect tab.attribute("Calm", "aria-pressed") == "true"
+  expect tab.texts(css(".made b")).has("Saddle")
+  for (weather, best) in [
+    ("Calm", "Best 12.3 s"),
+    ("Breezy", "Best {time}"),
+    ("Gale", "Not packed"),
+  ] {
+    tab.click(weather)
+    expect tab.texts(css(".best")) == [best[..], "Not packed", "Not packed"]
+  }
 }

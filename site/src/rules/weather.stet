@@ -5,10 +5,10 @@ import math { tau }
 import ./vector { Vector, vector }
 import ./wire { step_seconds }
 
-pub table Weather | title: Str | summary: Str {
-  calm            | "Calm"     | "No wind"
-  breezy          | "Breezy"   | "Gusts"
-  gale            | "Gale"     | "Hard gusts"
+pub table Weather | title: Str {
+  calm            | "Calm"
+  breezy          | "Breezy"
+  gale            | "Gale"
 }
 
 pub fn Weather.next_up(self) -> Weather? { Weather.all.get(Int(self) + 1) }

@@ -149,7 +149,7 @@ aside h2 {
 .shapes .made svg { fill: #ffb03a; stroke: var(--ink) }
 
 /* This keeps its height when it's empty, so that nothing jumps when a clamp slips. */
-.clamps { min-height: 10.5rem; flex-shrink: 0; align-content: start }
+.clamps { min-height: 12.3rem; flex-shrink: 0; align-content: start }
 .clamp-chips { display: flex; flex-wrap: wrap; gap: 0.35rem }
 .clamp-chip { display: flex; border: 2px solid #e4dcc8; border-radius: 2rem; background: white }
 .clamp-chip:has([aria-pressed="true"]) { border-color: var(--ink) }
@@ -165,10 +165,10 @@ aside h2 {
   text-transform: capitalize;
 }
 
-.slider { display: grid; grid-template-columns: 3rem 1fr 3.4rem; align-items: center; gap: 0.5rem }
-.slider > * { grid-area: auto; margin: 0 }
-.slider input { width: 100%; min-width: 0 }
-.slider b { text-align: end; font-variant-numeric: tabular-nums }
+.slider, .hoist { display: grid; grid-template-columns: 3rem 1fr 3.4rem; align-items: center; gap: 0.5rem }
+:is(.slider, .hoist) > * { grid-area: auto; margin: 0 }
+:is(.slider, .hoist) input { width: 100%; min-width: 0 }
+:is(.slider, .hoist) b { text-align: end; font-variant-numeric: tabular-nums }
 
 .tally { display: grid; grid-template-columns: repeat(3, 1fr); margin: 0; text-align: center }
 .tally > div { display: block }

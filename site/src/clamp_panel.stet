@@ -1,4 +1,4 @@
-// The clamps that are on the wire, and the sliders that work the selected one.
+// The clamps that are on the wire, and the sliders that work the selected one or the whole tent.
 import icons { Icon }
 
 import ./picture/clamp_art { paint_of }
@@ -6,6 +6,7 @@ import ./rules/clamp { Pose }
 import ./rules/clamps { Color }
 import ./rules/tent { highest_reach, most_turn }
 import ./rules/vector { vector }
+import ./rules/wind { sheltered_height }
 import ./session
 
 pub view ClampPanel() {
@@ -20,17 +21,14 @@ pub view ClampPanel() {
       </button>
     </header>
     if session.clamp_count > 0 {
+      <HoistSlider/>
       <div class="clamp-chips">
         for color in session.colors_in_use key color.name { <Chip color={color}/> }
       </div>
     }
     if session.selected is some(selected) {
       // Each clamp gets sliders of its own, so that a drag on one can't carry over to the next.
-      // An arrow key that works a slider mustn't move the clamp as well.
-      <div
-        key={selected.name}
-        on.keydown={if event.key.starts_with("Arrow") { event.stop_propagation() }}
-      >
+      <div key={selected.name} on.keydown={keep_arrows(event)}>
         <Sliders color={selected}/>
       </div>
     } else if session.clamp_count > 0 {
@@ -42,6 +40,29 @@ pub view ClampPanel() {
       </p>
     }
   </section>
+}
+
+// An arrow key that works a slider mustn't move the clamp as well.
+fn keep_arrows(event: KeyEvent) {
+  if event.key.starts_with("Arrow") { event.stop_propagation() }
+}
+
+// This is above the chips, so that it stays where it is as they come and go.
+view HoistSlider() {
+  height = (session.bout.tent.height() * 100.0).round()
+
+  <label class="hoist" on.keydown={keep_arrows(event)}>
+    <span>"Tent"</span>
+    <input
+      type="range"
+      aria-label="Tent height"
+      min={sheltered_height * 100.0}
+      max={highest_reach * 100.0}
+      value={height}
+      on.input={session.play(:hoist(value / 100.0 - session.bout.tent.height()))}
+    />
+    <b>"{height.to_int_clamped()} cm"</b>
+  </label>
 }
 
 view Chip(color: Color) {

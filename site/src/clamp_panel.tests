@@ -1,7 +1,8 @@
 import test_tabs { BoundingBox, BrowserTab, css, wait }
 
 import ./player {
-  blue_place, clamp_both_sides, open_page, pixel_of, red_place, shows_blue_clamp, shows_red_clamp,
+  blue_place, clamp_both_sides, fold, open_page, pixel_of, red_place, shows_blue_clamp,
+  shows_red_clamp,
 }
 
 with test_tabs
@@ -110,4 +111,19 @@ test "a finger on a slider doesn't turn the clamp that another finger takes hold
   tab.finger_move(slider, box.width * 0.7, box.height / 2.0)
   tab.finger_up()
   expect tab.texts(css(".clamp-chip [aria-pressed=true]")) == ["red"] and tab.value("Roll") == "0"
+}
+
+test "the mouse lowers the coils by their slider, and the arrows on it move no one clamp" {
+  set_time_limit(5m)
+  tab = open_page()
+  tab.click("Original bag")
+  fold(tab, "360")
+  slide(tab, tab.bounding_box(css(".hoist input")), 0.01)
+  tab.pointer_down()
+  tab.pointer_up()
+  for _ in 0..5 { tab.press_in("Tent height", "right") }
+  wait(1500ms)
+  expect tab.texts(css(".hoist b")) == ["30 cm"] and tab.count(css(".fits")) == 2
+  expect shows_red_clamp(tab, vector(-0.9, 0.3, 0.0))
+  expect shows_blue_clamp(tab, vector(-0.24, 0.3, 0.0))
 }

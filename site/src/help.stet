@@ -29,6 +29,7 @@ pub view Help() {
             <b>"Drag the skin"</b>
             " to carry the tent, clamps and all. The tighter it's wound, the slower you have to go."
           </p>
+          <p><b>"The Tent slider"</b>" raises and lowers the whole tent, and keeps its fold."</p>
           <p>
             <b>"Drag the grass"</b>" to look around. To zoom, pinch, or use the wheel with Ctrl."
           </p>

@@ -8,6 +8,7 @@ import ./viewpoint
 
 // One press goes this many meters, which is gentle enough for a key that's held down.
 const stride = 0.03
+const hoist_stride = 0.05
 const notch = 15.0.to_radians()
 
 // One press turns the view as much as a drag of this many pixels, or zooms it by this factor.
@@ -21,13 +22,14 @@ pub type Action =
   | twist(F64)
   | roll(F64)
   | raise(F64)
+  | hoist(F64)
   | move_mark(Way)
   | look(dx: F64, dy: F64)
   | zoom(scale: F64)
 
 // Only these go on for as long as their key is held.
 fn Action.is_gradual(self) -> Bool {
-  self is :twist(_) | :roll(_) | :raise(_) | :move_mark(_) | :look(_, _) | :zoom(_)
+  self is :twist(_) | :roll(_) | :raise(_) | :hoist(_) | :move_mark(_) | :look(_, _) | :zoom(_)
 }
 
 pub const clamp_commands: List<Command<Action>> = [
@@ -42,6 +44,8 @@ pub const clamp_commands: List<Command<Action>> = [
   Command { id: :roll(-notch), label: "Roll it back", keys: "q" },
   Command { id: :raise(stride), label: "Raise it", keys: "w" },
   Command { id: :raise(-stride), label: "Lower it", keys: "s" },
+  Command { id: :hoist(hoist_stride), label: "Raise the whole tent", keys: "shift+w" },
+  Command { id: :hoist(-hoist_stride), label: "Lower the whole tent", keys: "shift+s" },
 ]
 
 pub const view_commands: List<Command<Action>> = [
@@ -82,6 +86,7 @@ fn perform(chosen: Action) {
     (:twist(angle), some(color)) => session.nudge(color, twist: angle)
     (:roll(angle), some(color)) => session.nudge(color, roll: angle)
     (:raise(meters), some(color)) => session.nudge(color, offset: up * meters)
+    (:hoist(meters), _) => session.play(:hoist(meters))
     (:look(dx, dy), _) => viewpoint.turn(dx, dy, 1.0)
     (:zoom(scale), _) => viewpoint.turn(0.0, 0.0, scale)
     else => return

@@ -8,6 +8,13 @@ import ./rules/vector { vector }
 with test_tabs
 
 fn hold(tab: BrowserTab, key: Str, presses: Int) {
+  if key.strip_prefix("shift+") is some(shifted) {
+    tab.key_down("shift")
+    hold(tab, shifted, presses)
+    tab.key_up("shift")
+    return
+  }
+
   tab.key_down(key)
   for _ in 1..presses {
     tab.key_repeat(key)
@@ -141,4 +148,16 @@ test "the keys look around and zoom" {
   hold(tab, "+", 5)
   wait(100ms)
   expect shows_red_clamp(tab, place)
+}
+
+test "with Shift, W and S raise and lower the whole tent" {
+  set_time_limit(2m)
+  tab = open_page()
+  for key in ["shift+s", "c", "c", "shift+w", "shift+w"] { tab.press(key) }
+  expect tab.texts(css(".hoist b")) == ["70 cm"]
+  hold(tab, "shift+s", 12)
+  wait(1s)
+  expect tab.texts(css(".hoist b")) == ["25 cm"]
+  expect shows_red_clamp(tab, vector(-0.9, 0.25, 0.0))
+  expect shows_blue_clamp(tab, vector(0.9, 0.25, 0.0))
 }

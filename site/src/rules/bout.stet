@@ -20,6 +20,7 @@ pub type Move =
   | aim(Color, Pose)
   | release(Color)
   | carry(offset: Vector)
+  | hoist(meters: F64)
   | pull(Spot, Vector)
   | let_go
 
@@ -89,6 +90,7 @@ pub fn Bout.play(edit self, move: Move) {
     :aim(color, goal) => @tent.aim(color, goal)
     :release(color) => @tent.release(color)
     :carry(offset) => @tent.carry(@stopping_at_bag(offset))
+    :hoist(meters) => @tent.hoist(meters)
     :pull(spot, goal) => @tent.pull(spot, goal)
     :let_go => @tent.let_go()
   }

@@ -2,6 +2,7 @@ import math { tau }
 
 import ./tent { wait }
 import ./vector { vector }
+import ./wind { coils_in, run_until }
 
 fn coiled_for(chosen: Bag, gap: F64) -> Bout {
   var bout = Bout(chosen)
@@ -206,4 +207,57 @@ test "gusts wait for the first clamp, and then keep their times at any frame rat
     "7.50 warning 3, 9.00 gust 3, 11.00 still",
     "13.50 warning 6, 15.00 gust 6, 17.00 still",
   ]
+}
+
+// Returns the heights at which the clamps end up.
+fn hoisted(edit bout: Bout, meters: F64) -> List<F64> {
+  bout.play(:hoist(meters))
+  for _ in 0..40 {
+    expect bout.advance(144) == [] and bout.tent.clamps.grip() == 1.0
+  }
+
+  bout.tent.clamps.on_wire.values().map(clamp => clamp.pose.position.y)
+}
+
+test "a fold is hoisted all the way up and down with no loss of grip, and is then as it was" {
+  set_time_limit(5m)
+  var bout = coils_in(:calm, degrees: each(360.0, 300.0, 260.0))
+  for _ in 2..each(2, 4) { bout.play(:clamp(bout.tent.suggested_spot())) }
+  (before, height) = (bout.extent, bout.tent.height())
+  expect hoisted(edit bout, 9.0).any(top => top.is_near(1.5, 1e-6))
+
+  // A deep fold may have a clamp so low that it meets the ground first.
+  lowest = hoisted(edit bout, -9.0)
+  expect bout.tent.height().is_near(0.25, 1e-6) or lowest.any(foot => foot.is_near(0.015, 1e-6))
+  _ = hoisted(edit bout, height - bout.tent.height())
+  expect (bout.extent.width - before.width).abs() <= 1
+  expect (bout.extent.thickness - before.thickness).abs() <= 1
+}
+
+test "clamps that go on during a hoist go along with it" {
+  set_time_limit(2m)
+  var bout = coils_in(:calm)
+  bout.play(:hoist(-0.35))
+  for _ in 0..2 {
+    _ = bout.advance(each(0, 250))
+    bout.play(:clamp(bout.tent.suggested_spot()))
+  }
+
+  run_until(edit bout, 10.0)
+  expect bout.tent.clamps.on_wire.size == 4 and bout.extent.thickness <= 20
+  expect bout.tent.stance().height.is_near(0.25, 0.02)
+}
+
+test "a hoist moves every clamp alike, and only the way that it's asked" (
+  places: List<Stride>,
+  asked: Decimeters,
+) {
+  var bout = aimed_at(places)
+  before = goals(bout)
+  bout.play(:hoist(F64(asked) / 10.0))
+  rise = goals(bout)[0].y - before[0].y
+  expect min(0.0, F64(asked) / 10.0) - 1e-9 <= rise <= max(0.0, F64(asked) / 10.0) + 1e-9
+  for i, goal in goals(bout) {
+    expect (goal - before[i] - up * rise).length() < 1e-9 and 0.0 < goal.y <= 1.5 + 1e-9
+  }
 }

@@ -1,7 +1,7 @@
 // One clamp, which holds a point of the wire and the way that it faces.
 import ./hoop { Spot }
 import ./spring { Frame }
-import ./vector { Vector, across, limited, turned }
+import ./vector { Vector, across, limited, turned, up }
 import ./wire { Push, Wire, step_seconds }
 
 // A clamp closes this share of the way to its goal in each step, but no faster than its top speeds,
@@ -9,6 +9,10 @@ import ./wire { Push, Wire, step_seconds }
 const eagerness = 14.0 * step_seconds
 const top_speed = 3.5
 const top_turn_speed = 3.0
+
+// When the whole tent is raised or lowered, it goes no faster than this, however suddenly it's
+// asked.
+const hoist_speed = 0.6
 
 const hold_stiffness = 4_000.0
 const hold_damping = 6.0
@@ -40,6 +44,8 @@ pub type Clamp {
   pub readonly load: F64 = 0.0,
   // How far the wire has worked loose. It escapes at 1.
   pub readonly slip: F64 = 0.0,
+  // The part of the goal's height that's still to be reached at a hoist's pace.
+  pub readonly hoist_left: F64 = 0.0,
 }
 
 pub fn Clamp.new(wire: Wire, spot: Spot) -> Clamp {
@@ -56,9 +62,22 @@ pub fn Clamp.turn(self, direction: Vector) -> Vector {
   turned(turned(direction, @first_frame.tangent, @pose.roll), @outward, @pose.twist)
 }
 
+pub fn Clamp.hoist(edit self, meters: F64) {
+  claim @spot == old @spot
+
+  @goal.position += up * meters
+  @hoist_left += meters
+}
+
 // How far it goes in the next step.
 pub fn Clamp.travel(self) -> Vector {
-  limited((@goal.position - @pose.position) * eagerness, top_speed * step_seconds)
+  to_go = @goal.position - up * @hoist_left - @pose.position
+  limited(to_go * eagerness, top_speed * step_seconds) + up * @hoist_step()
+}
+
+fn Clamp.hoist_step(self) -> F64 {
+  most = hoist_speed * step_seconds
+  (@hoist_left * eagerness).clamp(-most, most)
 }
 
 // Moves the clamp on by one step, and returns what it does to the wire. The wear is the wind's, in
@@ -69,6 +88,7 @@ pub fn Clamp.step(edit self, wire: Wire, stored_energy: F64, wear: F64) -> Push 
 
   travel = @travel()
   @pose.position += travel
+  @hoist_left -= @hoist_step()
   @pose.roll += turn_toward(@pose.roll, @goal.roll)
   @pose.twist += turn_toward(@pose.twist, @goal.twist)
 

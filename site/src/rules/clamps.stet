@@ -82,6 +82,12 @@ pub fn Clamps.aim(edit self, color: Color, goal: Pose) {
   if edit @on_wire.get(color) is some(clamp) { clamp.goal = goal }
 }
 
+pub fn Clamps.hoist(edit self, color: Color, meters: F64) {
+  claim hold_the_same_points(old self, self)
+
+  if edit @on_wire.get(color) is some(clamp) { clamp.hoist(meters) }
+}
+
 pub fn Clamps.step(edit self, wire: Wire, stored_energy: F64, wear: F64) -> List<Push> {
   claim slipped_only([], old self, self)
 

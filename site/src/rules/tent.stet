@@ -6,7 +6,7 @@ import ./clamps { Clamps, Color, hold_the_same_points, slipped_only }
 import ./hoop { Spot, is_clean_move, is_clean_trip, open_radius, segment_count, spots, wire_radius }
 import ./vector { Vector, across, limited, up, zero }
 import ./weather { Gust, Weather, gust_at }
-import ./wind { Stance }
+import ./wind { Stance, sheltered_height }
 import ./wire { Push, Wire, step_seconds }
 
 // Clamps lift the tent to this height, where it has room to buckle.
@@ -61,7 +61,10 @@ pub fn Tent.thrown_from(self, center: Vector) -> Tent {
 pub fn Tent.clamp(edit self, spot: Spot) -> Color? {
   claim clamps.added_only(spot, old @clamps, @clamps)
 
+  // A clamp that goes on during a hoist goes along with the others.
+  hoist_left = @clamps.on_wire.values().first()?.hoist_left else 0.0
   color = try @clamps.attach(@wire, spot)
+  @clamps.hoist(color, hoist_left)
   @chosen_spot = none
   if @clamps.on_wire.size == 2 { @begin_fold() }
   color
@@ -138,6 +141,25 @@ fn Tent.has_room_for(self, offset: Vector) -> Bool {
     wanted = clamp.goal.position + offset
     (within_reach(wanted, from: clamp.goal.position) - wanted).length() < 1e-9
   })
+}
+
+// The average height that the clamps are aimed at.
+pub fn Tent.height(self) -> F64 {
+  heights = @clamps.on_wire.values().map(clamp => clamp.goal.position.y)
+  heights.sum(height => height / F64(heights.size))
+}
+
+// Raises or lowers all the clamps together, gently enough to keep the fold.
+pub fn Tent.hoist(edit self, meters: F64) {
+  claim hold_the_same_points(old @clamps, @clamps)
+
+  var rise = max(meters, min(0.0, sheltered_height - @height()))
+  for _, clamp in @clamps.on_wire {
+    from = clamp.goal.position
+    rise = within_reach(from + up * rise, from: from).y - from.y
+  }
+
+  for color in Color.all { @clamps.hoist(color, rise) }
 }
 
 pub fn Tent.pull(edit self, spot: Spot, goal: Vector) {

@@ -25,6 +25,9 @@ table shove_in(weather: Weather) -> F64 {
 // The pitch is in a hollow. A gust has no more push for a loose tent that's this far downwind.
 const furthest_blown = 0.8
 
+// Holding the tent any lower than this is no more help, and could crush it against the ground.
+pub const sheltered_height = 0.25
+
 // How the tent is held. The speed is over the ground, in meters a second.
 pub data Stance { speed: F64, clamp_count: Int, height: F64 }
 
@@ -34,7 +37,7 @@ pub type Defense = stand_still | hold_low | four_clamps
 pub fn Stance.lack_of(self, defense: Defense) -> F64 {
   match defense {
     :stand_still => @speed
-    :hold_low => max(0.0, @height - 0.25) / 0.35
+    :hold_low => max(0.0, @height - sheltered_height) / (0.6 - sheltered_height)
     :four_clamps => F64(4 - @clamp_count) / 2.0
   }
 }

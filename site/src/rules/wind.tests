@@ -30,7 +30,7 @@ pub fn coils_in(weather: Weather, degrees: F64 = 360.0) -> Bout {
 // Takes the coils through the gust from 9 to 11 s. They're carried past the bag, and not to it.
 pub fn ride_out(edit bout: Bout, stance: Stance) {
   for _ in 2..stance.clamp_count { bout.play(:clamp(bout.tent.suggested_spot())) }
-  run_until(edit bout, 8.5, velocity: up * (2.0 * (stance.height - 0.6)))
+  bout.play(:hoist(stance.height - 0.6))
   run_until(edit bout, 9.0)
   expect bout.tent.clamps.grip() == 1.0
   run_until(edit bout, 11.0, velocity: vector(0.0, 0.0, stance.speed))

@@ -41,20 +41,14 @@ h1 {
   pointer-events: none;
 }
 
-.gauges, .coach, .victory {
+.gauges, .windsock, .coach, .victory {
   border-radius: 14px;
   background: #fffaf0ee;
   box-shadow: 0 4px 18px #17394a30;
 }
 
-.gauges {
-  inset: 1rem 1rem auto auto;
-  display: grid;
-  gap: 0.6rem;
-  width: 15rem;
-  padding: 0.7rem 0.9rem 0.9rem;
-  pointer-events: none;
-}
+.instruments { inset: 1rem 1rem auto auto; display: grid; gap: 0.4rem; width: 15rem; pointer-events: none }
+.gauges { display: grid; gap: 0.6rem; padding: 0.7rem 0.9rem 0.9rem }
 
 .gauge {
   --tone: var(--bad);
@@ -71,6 +65,15 @@ h1 {
 .bar { position: relative; width: 100%; height: 7px; border-radius: 4px; background: #e4dcc8 }
 .bar div { height: 100%; border-radius: inherit; background: var(--tone) }
 .bar i { position: absolute; top: -3px; width: 2px; height: 13px; background: var(--ink) }
+
+.windsock { display: flex; align-items: center; gap: 0.6rem; padding: 0.4rem 0.7rem; background: #ffd84d }
+.windsock.blowing { background: var(--bad); color: white }
+.windsock div { display: grid; line-height: 1.2; white-space: nowrap }
+.windsock b { font-size: 1.4em; font-variant-numeric: tabular-nums }
+.windsock svg { flex: none; width: 4em; fill: white }
+.windsock .cords { fill: none; stroke: var(--ink) }
+.windsock .sock { fill: #f4511e; stroke: var(--ink); stroke-width: 1.5; stroke-linejoin: round }
+.windsock .pole { fill: var(--ink) }
 
 .coach {
   --tone: var(--good);
@@ -190,8 +193,10 @@ aside footer { position: sticky; bottom: 0; margin-top: auto; padding: 0.6rem 0;
 }
 
 @media (max-width: 900px) {
-  .gauges { inset: 0.5rem 0.5rem auto auto; gap: 0.3rem; width: 12.5rem; padding: 0.4rem 0.7rem 0.6rem }
-  .gauges, .coach { font-size: 0.82rem }
+  .instruments { inset: 0.5rem 0.5rem auto auto; width: 12.5rem }
+  .gauges { gap: 0.3rem; padding: 0.4rem 0.7rem 0.6rem }
+  .windsock { gap: 0.4rem; padding: 0.25rem 0.4rem }
+  .instruments, .coach { font-size: 0.82rem }
   .coach { inset: auto 0.5rem 0.5rem; gap: 0.7rem; padding: 0.45rem 0.8rem }
   .grip { flex-basis: 3.5rem; width: 3.5rem }
   .victory { inset: auto auto 0.6rem 50%; translate: -50% 0; padding: 0.8rem 1rem }

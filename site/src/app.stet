@@ -10,13 +10,17 @@ import ./picture/bag_art { packing_end }
 import ./session
 import ./stage { Stage }
 import ./trophies { ShapePanel }
+import ./windsock { Windsock }
 
 view Page() {
   <main class="light" on.keydown={keyboard.press(event)}>
     <section class="stage">
       <Stage/>
       <h1>"The Pop-Up Tent"</h1>
-      <div class="gauges"><Gauges/></div>
+      <div class="instruments">
+        <div class="gauges"><Gauges/></div>
+        <Windsock/>
+      </div>
       if not session.bout.is_packed { <Coach/> }
       if session.seconds_packed >= packing_end { <Victory/> }
     </section>

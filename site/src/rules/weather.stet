@@ -39,6 +39,7 @@ pub fn gust_at(weather: Weather, clock: Int) -> Gust? {
 
 pub fn Gust.is_blowing(self) -> Bool { @age >= 0 }
 pub fn Gust.seconds(self) -> F64 { F64(@age) * step_seconds }
+pub fn Gust.seconds_left(self) -> F64 { F64(gust_length - @age) * step_seconds }
 
 // The level direction that it blows toward.
 pub fn Gust.heading(self) -> Vector {

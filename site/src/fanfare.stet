@@ -1,5 +1,6 @@
-// Marks the big moments with a flurry and a noise.
+// Marks the big moments with a flurry and a noise, and gives the wind its voice.
 import browser
+import random
 
 import ./picture/flurry { Flurry, Occasion, flurry_seconds }
 import ./rules/vector { Vector }
@@ -9,6 +10,9 @@ pub var is_sound_on = true
 
 // A browser allows sound only after a click or a key press, so this is made for the first noise.
 var audio: AudioContext? = none
+
+// The wind is a loop of noise, which is silent unless it's turned up.
+var wind_volume: GainNode? = none
 
 pub fn toggle_sound() { @is_sound_on = not @is_sound_on }
 
@@ -33,11 +37,40 @@ pub fn tick(seconds: F64) {
   @showing = if age < flurry_seconds { Flurry { ..flurry, age } } else { none }
 }
 
+// This has to be called on every frame of a gust. Otherwise the sound dies away, as it should when
+// the page is muted or hidden, or the bout ends.
+pub fn howl(fury: F64) {
+  context = speakers() else return
+  volume = @wind_volume else start_wind(context)
+  @wind_volume = volume
+  volume.gain.cancel_scheduled_values(context.current_time)
+  volume.gain.set_target_at_time(0.8 * fury, context.current_time, 0.03)
+  volume.gain.set_target_at_time(0, context.current_time + 0.12, 0.06)
+}
+
+fn start_wind(context: AudioContext) -> GainNode {
+  var dice = random.new(11)
+  noise = AudioBuffer(length: 48_000, sample_rate: 24_000)
+  noise.copy_to_channel(Float32Array(List.filled_by(48_000, _ => F32(2.0 * dice.float() - 1.0))), 0)
+  source = AudioBufferSourceNode(context, buffer: noise, loop_value: true)
+  muffler = BiquadFilterNode(context, type: :bandpass, frequency: 500, q: 1.2)
+  volume = GainNode(context, gain: 0)
+  source.connect(muffler)
+  muffler.connect(volume)
+  volume.connect(context.destination)
+  source.start()
+  volume
+}
+
+fn speakers() -> AudioContext? {
+  if not @is_sound_on { return none }
+  if @audio is none and window.supports("AudioContext") { @audio = AudioContext() }
+  @audio
+}
+
 // A tone that slides from one pitch to another as it dies away.
 fn glide(wave: OscillatorType, from_hertz: F64, to_hertz: F64, seconds: F64, loudness: F64) {
-  if not @is_sound_on { return }
-  if @audio is none and window.supports("AudioContext") { @audio = AudioContext() }
-  context = @audio else return
+  context = speakers() else return
   (start, end) = (context.current_time, context.current_time + seconds)
 
   tone = OscillatorNode(context, type: wave)

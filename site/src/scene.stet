@@ -7,6 +7,7 @@ import ./picture/brush { Brush, circle }
 import ./picture/clamp_art { paint_clamp, paint_gap, paint_hand, paint_mark, paint_post }
 import ./picture/flurry { paint_flurry }
 import ./picture/tent_art { paint_shadow, paint_tent }
+import ./picture/wind_art { paint_streaks }
 import ./pointer
 import ./rules/bag
 import ./rules/bout { Bout }
@@ -26,10 +27,11 @@ pub fn paint(brush: Brush, time: F64) {
     if not bout.is_leaping { paint_grips(brush, bout.tent, time) }
   }
 
-  if fanfare.showing is some(flurry) {
-    paint_flurry(brush, flurry, is_calm: window.match_media("(prefers-reduced-motion)").matches)
-  }
+  if session.blowing is some(gust) and not is_motion_reduced() { paint_streaks(brush, gust) }
+  if fanfare.showing is some(flurry) { paint_flurry(brush, flurry, is_calm: is_motion_reduced()) }
 }
+
+pub fn is_motion_reduced() -> Bool { window.match_media("(prefers-reduced-motion)").matches }
 
 fn paint_packing(brush: Brush, bout: Bout, web: [Vector], seconds: F64) {
   paint_bag_back(brush, bout.bag)

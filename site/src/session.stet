@@ -29,6 +29,8 @@ pub var had_help = false
 
 pub live shape = shape_of(@bout.tent.wire, @bout.extent)
 
+pub live blowing = if @bout.gust() is some(gust) and gust.is_blowing() { some(gust) } else { none }
+
 pub live colors_in_use = if @bout.is_packed {
   []
 } else {
@@ -110,8 +112,9 @@ pub fn nudge(color: Color, offset: Vector = zero, roll: F64 = 0.0, twist: F64 = 
 
 pub fn tick(seconds: F64) {
   if @bout.is_packed { zip_up(seconds) } else { wrestle(seconds) }
-  @skin.follow(@bout.tent.wire.hoop, seconds)
+  @skin.follow(@bout.tent.wire.hoop, seconds, blowing: @blowing)
   fanfare.tick(seconds)
+  if @blowing is some(gust) { fanfare.howl(gust.fury()) }
 }
 
 fn wrestle(seconds: F64) {

@@ -5,12 +5,13 @@ import ./picture/brush { Brush }
 import ./picture/camera { Camera }
 import ./picture/campsite { paint_campsite }
 import ./pointer
+import ./rules/weather { Gust }
 import ./scene
 import ./session
 import ./viewpoint
 
 pub view Stage() {
-  <canvas aria-hidden="true" on.mount={await keep_backdrop(element)}></canvas>
+  <canvas id="backdrop" aria-hidden="true" on.mount={await keep_backdrop(element)}></canvas>
   <canvas
     id="scene"
     role="img"
@@ -27,13 +28,14 @@ pub view Stage() {
   ></canvas>
 }
 
-// The backdrop has a canvas of its own, since it only changes when the camera does.
+// The backdrop has a canvas of its own, since it only changes when the camera does, or in a gust.
 fn keep_backdrop(canvas: HTMLCanvasElement) {
-  var painted: Camera? = none
+  var painted: (Camera, Gust?)? = none
   loop {
-    await until viewpoint.camera != painted
-    painted = viewpoint.camera
-    if Brush.on(canvas, viewpoint.camera) is some(brush) { paint_campsite(brush) }
+    await until (viewpoint.camera, session.blowing) != painted
+    painted = (viewpoint.camera, session.blowing)
+    stirring = if scene.is_motion_reduced() { none } else { session.blowing }
+    if Brush.on(canvas, viewpoint.camera) is some(brush) { paint_campsite(brush, stirring) }
   }
 }
 

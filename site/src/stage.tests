@@ -1,4 +1,4 @@
-import test_tabs { css, wait }
+import test_tabs { BrowserTab, TestColor, css, wait }
 
 import ./player { color_of, open_page }
 import ./rules/vector { vector }
@@ -22,4 +22,22 @@ test "the clock keeps time at any frame rate" {
   tab.press("c")
   wait(2s)
   expect tab.texts(css(".tally dd"))[0] == "2.0 s"
+}
+
+fn treetops(tab: BrowserTab) -> List<TestColor> {
+  List.filled_by(30, i => tab.color_at(css("#backdrop"), 190.0 + 8.0 * F64(i), 200.0))
+}
+
+test "a gust bends the trees until it's over, unless motion is reduced" {
+  set_time_limit(2m)
+  tab = open_page()
+  is_reduced = each(false, true)
+  tab.set_reduced_motion(is_reduced)
+  tab.click("Breezy")
+  upright = treetops(tab)
+  tab.press("c")
+  wait(4s)
+  expect (treetops(tab) == upright) == is_reduced
+  wait(1200ms)
+  expect treetops(tab) == upright
 }

@@ -4,13 +4,15 @@ import math { tau }
 import random
 
 import ../rules/vector { Vector, across, up, vector }
+import ../rules/weather { Gust }
 import ./brush { Brush, circle, on_circle }
 import ./camera { focus }
+import ./wind_art { bend_at }
 
 const middle = across(focus, up)
 const island_radius = 3.5
 
-pub fn paint_campsite(brush: Brush) {
+pub fn paint_campsite(brush: Brush, blowing: Gust?) {
   horizon = brush.camera.project(middle + up.cross(brush.camera.right) * 5.2).y
   paint_band(brush, 0.0, horizon, "#bfdde6", "#ffe6c0")
   paint_ridge(brush, horizon, 0.17, 1.0, "#c3c3d6")
@@ -27,7 +29,7 @@ pub fn paint_campsite(brush: Brush) {
   var dice = random.new(7)
   for _ in 0..420 {
     root = on_circle(middle, 3.25 * dice.float().sqrt(), tau * dice.float())
-    paint_tuft(brush, root, 0.03 + 0.04 * dice.float(), dice.below(9) == 0)
+    paint_tuft(brush, root, 0.03 + 0.04 * dice.float(), dice.below(9) == 0, bend_at(blowing, root))
   }
 
   pines = List.filled_by(
@@ -38,7 +40,7 @@ pub fn paint_campsite(brush: Brush) {
     ),
   )
   for (root, height) in pines.sorted_by(pine => -brush.camera.project(pine.0).depth) {
-    paint_pine(brush, root, height)
+    paint_pine(brush, root, height, bend_at(blowing, root))
   }
 }
 
@@ -78,23 +80,23 @@ fn shore(radius: F64) -> List<Vector> {
   })
 }
 
-fn paint_tuft(brush: Brush, root: Vector, height: F64, has_flower: Bool) {
-  (top, lean) = (root + up * height, brush.camera.right * (height / 2.0))
+fn paint_tuft(brush: Brush, root: Vector, height: F64, has_flower: Bool, bend: Vector) {
+  (top, lean) = (root + (up + bend * 1.2) * height, brush.camera.right * (height / 2.0))
   brush.line([top - lean, root, top + up * 0.015, root, top + lean], "#4d864870", 0.008)
   if has_flower {
     brush.dot(top, 0.014 * brush.camera.project(top).scale, "#fff8dc")
   }
 }
 
-fn paint_pine(brush: Brush, root: Vector, height: F64) {
+fn paint_pine(brush: Brush, root: Vector, height: F64, bend: Vector) {
   // Trees fade out as they come round to the near side, where they'd hide the tent.
   farness = (root - middle).dot(up.cross(brush.camera.right))
   brush.pen.global_alpha = ((farness - 0.9) * 8.0).clamp(0.0, 1.0)
   brush.fill(circle(root + vector(0.12, 0.0, -0.06), 0.26 * height), "#1d4a3830")
   brush.line([root, root + up * (0.3 * height)], "#6b4a36", 0.06 * height)
   for tier in 0..4 {
-    base = root + up * (height * (0.2 + 0.19 * F64(tier)))
-    (tip, hem) = (base + up * (0.42 * height), base - up * (0.05 * height))
+    base = root + up * (height * (0.2 + 0.19 * F64(tier))) + bend * (0.05 * height * F64(tier))
+    (tip, hem) = (base + (up + bend * 0.4) * (0.42 * height), base - up * (0.05 * height))
     side = brush.camera.right * (height * (0.27 - 0.05 * F64(tier)))
     brush.fill([tip, base - side, hem, base + side], "#2b6350")
     brush.fill([tip, base - side, hem], "#43825a")

@@ -16,7 +16,7 @@ pub table Occasion | word: Str | scrap_count: Int {
 
 pub data Flurry { occasion: Occasion, center: Vector, age: F64 = 0.0 }
 
-const leaves = ["#3f7d46", "#d9e87f", "#fff8dc"]
+pub const leaves = ["#3f7d46", "#d9e87f", "#fff8dc"]
 const confetti = ["#ff8634", "#ffcc40", "#24a0a8"]
 
 pub fn paint_flurry(brush: Brush, flurry: Flurry, is_calm: Bool) {

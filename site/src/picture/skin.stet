@@ -2,7 +2,9 @@
 import math { pi, tau }
 
 import ../rules/hoop { Hoop, Spot, open_radius, segment_count }
-import ../rules/vector { Vector, limited, zero }
+import ../rules/vector { Vector, limited, up, zero }
+import ../rules/weather { Gust }
+import ./wind_art { bend_at }
 
 // The skin is a web of rings round a crown. Each is this share of the way out to the wire.
 const ring_shares = [0.0, 0.25, 0.48, 0.68, 0.85]
@@ -14,6 +16,9 @@ const dome_height = 0.62
 const stiffness = 420.0
 const damping = 11.0
 const most_lag = 0.12
+
+// The hardest gust bellies the crown out this far.
+const belly = 0.3
 
 // Each knot rests at an average of the joints, with the weights that a soap film would give them.
 const weights: List<List<F64>> = ring_shares.map(share => {
@@ -40,8 +45,10 @@ pub fn Skin.web(self, hoop: Hoop) -> List<Vector> {
 
 pub fn index_of(ring: Int, spot: Spot) -> Int { ring * segment_count + spot }
 
-pub fn Skin.follow(edit self, hoop: Hoop, seconds: F64) {
-  for i, rest in resting_places(hoop) {
+pub fn Skin.follow(edit self, hoop: Hoop, seconds: F64, blowing: Gust? = none) {
+  for i, place in resting_places(hoop) {
+    bend = bend_at(blowing, place) * (belly * (1.0 - ring_shares[i / segment_count].powi(2)))
+    rest = place + bend + up * (0.3 * bend.length())
     edit knot = @knots[i]
     pull = (rest - knot.position) * stiffness - knot.velocity * damping
     knot.velocity += pull * seconds

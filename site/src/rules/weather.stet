@@ -52,6 +52,11 @@ pub fn Gust.swell(self) -> F64 {
   (F64(min(@age, gust_length - @age)) * step_seconds / rise_seconds).clamp(0.0, 1.0)
 }
 
+// How strong it looks and sounds, from 0 to 1.
+pub fn Gust.fury(self) -> F64 {
+  @swell() * if @weather == :gale { 1.0 } else { 0.6 }
+}
+
 // At 1,440 steps a second, a gust blows from 3 s to 5 s, and again every 6 s.
 pub proof fn gusts_keep_to_the_timetable(weather: Weather, clock: Size) {
   claim (gust_at(weather, clock) is some(gust) and gust.is_blowing())

@@ -1,6 +1,8 @@
 // What a patient friend would suggest next.
 import ./bout { Bout }
 import ./clamp { Clamp }
+import ./hoop { segment_count }
+import ./vector { across }
 
 pub type Advice =
   | stand_back
@@ -10,28 +12,49 @@ pub type Advice =
   | keep_twisting
   | ease_apart
   | fine_tune
+  | too_much_twist
+  | winding
+  | rolled
+  | not_level
+  | blown_open
+  | extra_clamps
+  | not_opposite
+  | out_of_line
+  | unsettled
   | carry
   | slipping
   | too_wide
   | too_thick
 
 pub table words_for(advice: Advice) -> Str {
-  :stand_back    => "Stand back!"
-  :first_clamp   => "Tap the wire at the white ring to clamp it. Or pull it, and feel it spring."
-  :second_clamp  => "Now clamp the far side, at the white ring."
-  :bring_closer  => "Drag one clamp slowly toward the other."
-  :keep_twisting => "Twist a clamp, with the slider or the wheel. A full turn makes coils."
-  :ease_apart    => "The coils need some room. Ease the clamps a little apart."
-  :fine_tune     => "Nearly! Try clamps about 66 cm apart and level, with 360° of twist and no roll."
-  :carry         => "It fits! Take it by the middle, and ease it over to the bag. Slowly…"
-  :slipping      => "It's slipping! Ease off."
-  :too_wide      => "The bag won't take it. It's too wide."
-  :too_thick     => "The bag won't take it. It's too thick."
+  :stand_back     => "Stand back!"
+  :first_clamp    => "Tap the wire at the white ring to clamp it. Or pull it, and feel it spring."
+  :second_clamp   => "Now clamp the far side, at the white ring."
+  :bring_closer   => "Drag one clamp slowly toward the other."
+  :keep_twisting  => "Twist a clamp, with the slider or the wheel. A full turn makes coils."
+  :ease_apart     => "The coils need some room. Ease the clamps a little apart."
+  :fine_tune      => "Nearly! Try clamps about 66 cm apart and level, with 360° of twist and no roll."
+  :too_much_twist => "There's too much twist. Take some off, until the clamps' twists add up to 360°."
+  :winding        => "Give it a moment to wind up."
+  :rolled         => "A clamp is rolled, which skews the coils. Roll it back to 0°."
+  :not_level      => "The clamps aren't level. Set them at the same height."
+  :blown_open     => "The gust is blowing the coils out of shape. Let it pass."
+  :extra_clamps   => "The extra clamps are holding it out of shape. Release them, and let it settle."
+  :not_opposite   => "The clamps aren't opposite. Release one, and clamp the wire at the white ring."
+  :out_of_line    => "The clamps are out of line. Move one sideways, until they face each other."
+  :unsettled      => "The wire hasn't settled into coils. If it won't, untwist it and wind it again."
+  :carry          => "It fits! Take it by the middle, and ease it over to the bag. Slowly…"
+  :slipping       => "It's slipping! Ease off."
+  :too_wide       => "The bag won't take it. It's too wide."
+  :too_thick      => "The bag won't take it. It's too thick."
 }
 
 pub fn advice_for(bout: Bout) -> Advice {
   // The player is never sent to the bag with a tent that it would refuse.
   claim if result == :carry { bout.bag.accepts(bout.extent) }
+  claim if result == :fine_tune {
+    bout.extent.width - bout.bag.width <= 15 and bout.extent.thickness - bout.bag.thickness <= 15
+  }
 
   if bout.is_leaping { return :stand_back }
   if bout.tent.clamps.grip() < 0.9 { return :slipping }
@@ -40,16 +63,34 @@ pub fn advice_for(bout: Bout) -> Advice {
   match bout.tent.clamps.on_wire.values() {
     [] => :first_clamp
     [_] => :second_clamp
-    [a, b, ..] => if bout.bag.accepts(bout.extent) { :carry } else { folding_advice(a, b) }
+    [a, b, ..] => if bout.bag.accepts(bout.extent) { :carry } else { folding_advice(bout, a, b) }
   }
 }
 
-fn folding_advice(a: Clamp, b: Clamp) -> Advice {
-  gap = (a.goal.position - b.goal.position).length()
+fn folding_advice(bout: Bout, a: Clamp, b: Clamp) -> Advice {
+  between = b.goal.position - a.goal.position
+  gap = between.length()
 
   // The clamps face each other, so twists of the same sign add up.
   twist = (a.goal.twist + b.goal.twist).abs().to_degrees()
   if gap > 0.9 { return :bring_closer }
   if twist < 350.0 { return :keep_twisting }
-  if gap < 0.62 { :ease_apart } else { :fine_tune }
+
+  // The recipe is met from 62 to 70 cm, and from 350° to 385°.
+  (is_too_far, is_overwound) = (gap > 0.7, twist > 385.0)
+  if gap < 0.62 and not is_overwound { return :ease_apart }
+  if (is_too_far or is_overwound) and is_near_miss(bout) { return :fine_tune }
+  if is_overwound { return :too_much_twist }
+  if [a, b].any(clamp => (clamp.goal.twist - clamp.pose.twist).abs() > 0.1) { return :winding }
+  if [a, b].any(clamp => clamp.goal.roll.abs().to_degrees() > 4.0) { return :rolled }
+  if between.y.abs() > 0.08 { return :not_level }
+  if is_too_far { return :bring_closer }
+  if bout.gust() is some(gust) and gust.is_blowing() { return :blown_open }
+  if bout.tent.clamps.on_wire.size > 2 { return :extra_clamps }
+  if (a.spot - b.spot).abs() != segment_count / 2 { return :not_opposite }
+  if across(between, a.outward).length() > 0.1 { :out_of_line } else { :unsettled }
+}
+
+fn is_near_miss(bout: Bout) -> Bool {
+  bout.extent.width <= bout.bag.width + 15 and bout.extent.thickness <= bout.bag.thickness + 15
 }

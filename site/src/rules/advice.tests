@@ -1,4 +1,5 @@
 import ./clamp { Pose }
+import ./clamps { Color }
 import ./vector { vector }
 
 fn advice_after(edit bout: Bout, gap: F64, twist: F64) -> Advice {
@@ -60,4 +61,56 @@ test "squeezing the tent toward the bag doesn't count as offering it" {
   bout.play(:clamp(0))
   bout.play(:aim(:red, Pose { position: vector(0.3, 0.6, 0.0) }))
   expect bout.advance(2000) == [] and advice_for(bout) == :keep_twisting
+}
+
+// The red clamp stays put. The blue one goes on at this spot, comes in, and then takes this pose.
+fn folded_with(spot: Int, pose: Pose) -> Bout {
+  var bout = Bout(:original)
+  bout.play(:clamp(24))
+  bout.play(:clamp(spot))
+  for goal in [Pose { ..pose, twist: 0.0 }, pose] {
+    bout.play(:aim(:blue, goal))
+    expect bout.advance(5000) == []
+  }
+
+  bout
+}
+
+const recipe = Pose { position: vector(-0.24, 0.6, 0.0), twist: 360.0.to_radians() }
+
+test "coils that a second twist has unwound have too much twist, and aren't nearly there" {
+  set_time_limit(2m)
+  var bout = folded_with(0, recipe)
+  bout.play(:aim(:red, Pose { ..recipe, position: vector(-0.9, 0.6, 0.0) }))
+  expect bout.advance(7000) == []
+  expect bout.extent.width > 230 and advice_for(bout) == :too_much_twist
+}
+
+test "a fold that misses is told what's off, and never told the recipe that it has" {
+  set_time_limit(5m)
+  (spot, pose, advice) = each(
+    (6, recipe, Advice.not_opposite),
+    (42, recipe, Advice.not_opposite),
+    (0, Pose { ..recipe, roll: 0.5 }, Advice.rolled),
+    (0, Pose { ..recipe, position: vector(-0.27, 0.8, 0.0) }, Advice.not_level),
+    (0, Pose { ..recipe, position: vector(-0.3, 0.6, 0.28) }, Advice.out_of_line),
+    (0, Pose { ..recipe, position: vector(-0.01, 0.6, 0.0) }, Advice.bring_closer),
+    (0, Pose { ..recipe, position: vector(-0.35, 0.6, 0.0) }, Advice.ease_apart),
+    (0, Pose { ..recipe, twist: 400.0.to_radians() }, Advice.fine_tune),
+    (0, Pose { ..recipe, twist: 450.0.to_radians() }, Advice.too_much_twist),
+  )
+
+  expect advice_for(folded_with(spot, pose)) == advice
+}
+
+test "the recipe is given time to work, and extra clamps that stop it are pointed out" {
+  set_time_limit(2m)
+  var bout = folded_with(0, Pose { ..recipe, twist: 320.0.to_radians() })
+  for spot in [12, 36] { bout.play(:clamp(spot)) }
+  bout.play(:aim(:blue, recipe))
+  expect advice_for(bout) == :winding
+  expect bout.advance(3000) == [] and advice_for(bout) == :extra_clamps
+  for color in [Color.violet, :white] { bout.play(:release(color)) }
+  expect advice_for(bout) == :unsettled
+  expect bout.advance(3000) == [] and advice_for(bout) == :carry
 }

@@ -16,8 +16,6 @@ import ./rules/wire { step_seconds }
 pub var bout = Bout(:hamper)
 pub var skin = Skin(Hoop.open())
 pub var seconds_packed = 0.0
-pub var burst_count = 0
-var was_wound_up = false
 var last_touched = Color.red
 
 // A frame is seldom a whole number of steps. The difference is made up in the next one.
@@ -66,8 +64,6 @@ fn begin(take fresh: Bout) {
   @seconds_packed = 0.0
   @demonstration = none
   @had_help = false
-  @burst_count = 0
-  @was_wound_up = false
 }
 
 pub fn select(color: Color) { @last_touched = color }
@@ -123,15 +119,13 @@ fn wrestle(seconds: F64) {
   steps = @steps_owed.round()
   @steps_owed -= steps
 
+  bursts_before = @bout.tent.burst_count
   slipped = @bout.advance(steps.to_int_clamped())
-  if @was_wound_up and @bout.tent.is_loose() {
-    @burst_count += 1
+  if @bout.tent.burst_count > bursts_before {
     fanfare.mark(:burst, @bout.tent.wire.hoop.center())
   } else if not slipped.is_empty() {
     fanfare.mark(:slip, @bout.tent.wire.hoop.center())
   }
-
-  @was_wound_up = @bout.tent.is_wound_up()
 }
 
 fn demonstrated_move(seconds: F64) -> Move? {

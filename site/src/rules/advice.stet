@@ -3,9 +3,12 @@ import ./bout { Bout }
 import ./clamp { Clamp }
 import ./hoop { segment_count }
 import ./vector { across }
+import ./weather { gust_at, second }
 
 pub type Advice =
   | stand_back
+  | burst
+  | burst_in_gust
   | first_clamp
   | second_clamp
   | bring_closer
@@ -28,6 +31,8 @@ pub type Advice =
 
 pub table words_for(advice: Advice) -> Str {
   :stand_back     => "Stand back!"
+  :burst          => "It burst, with no gust blowing. Clamp it again at the white ring."
+  :burst_in_gust  => "It burst while a gust was blowing. Clamp it again at the white ring."
   :first_clamp    => "Tap the wire at the white ring to clamp it. Or pull it, and feel it spring."
   :second_clamp   => "Now clamp the far side, at the white ring."
   :bring_closer   => "Drag one clamp slowly toward the other."
@@ -57,7 +62,9 @@ pub fn advice_for(bout: Bout) -> Advice {
   }
 
   if bout.is_leaping { return :stand_back }
-  if bout.tent.clamps.grip() < 0.9 { return :slipping }
+  if bout.tent.last_burst == :in_gust { return :burst_in_gust }
+  if bout.tent.last_burst == :in_still_air { return :burst }
+  if is_slipping(bout) { return :slipping }
   if bout.is_at_bag() and bout.extent.width > bout.bag.width { return :too_wide }
   if bout.is_at_bag() and bout.extent.thickness > bout.bag.thickness { return :too_thick }
   match bout.tent.clamps.on_wire.values() {
@@ -65,6 +72,16 @@ pub fn advice_for(bout: Bout) -> Advice {
     [_] => :second_clamp
     [a, b, ..] => if bout.bag.accepts(bout.extent) { :carry } else { folding_advice(bout, a, b) }
   }
+}
+
+// The wind's wear takes up to 1.5 s to mend after a gust, and easing off is no cure for it.
+fn is_slipping(bout: Bout) -> Bool {
+  is_windworn = [0, 3 * second / 2].any(ago => {
+    gust_at(bout.weather, bout.clock - ago)?.is_blowing() == true
+  })
+
+  is_overloaded = bout.tent.clamps.on_wire.any((_, clamp) => clamp.load > 1.0)
+  bout.tent.clamps.grip() < 0.9 and (is_overloaded or not is_windworn)
 }
 
 fn folding_advice(bout: Bout, a: Clamp, b: Clamp) -> Advice {

@@ -37,6 +37,8 @@ pub data Hand { spot: Spot, goal: Vector }
 
 pub type Way = onward | back
 
+pub type Burst = in_gust | in_still_air
+
 pub type Tent {
   pub readonly wire: Wire,
   pub readonly clamps: Clamps,
@@ -45,6 +47,10 @@ pub type Tent {
   chosen_spot: Spot? = none,
   // How long it has stayed wound up, though it's free to open.
   seconds_stuck: F64 = 0.0,
+  was_wound_up: Bool = false,
+  pub readonly burst_count: Int = 0,
+  // The burst that there's been since a clamp last went on.
+  pub readonly last_burst: Burst? = none,
 }
 
 pub fn Tent.new() -> Tent { Tent { wire: Wire.open(), clamps: Clamps(), hand: none } }
@@ -66,6 +72,7 @@ pub fn Tent.clamp(edit self, spot: Spot) -> Color? {
   color = try @clamps.attach(@wire, spot)
   @clamps.hoist(color, hoist_left)
   @chosen_spot = none
+  @last_burst = none
   if @clamps.on_wire.size == 2 { @begin_fold() }
   color
 }
@@ -175,10 +182,9 @@ pub fn Tent.is_wound_up(self) -> Bool {
   not @is_loose() and @wire.stored_energy() > bursting_energy
 }
 
-// The share of the grip that a gust at its height would take each second, if the tent is wound up.
-pub fn Tent.wear_rate(self, weather: Weather) -> F64 {
-  tightness = (@wire.stored_energy() - bursting_energy) / (coiled_energy - bursting_energy)
-  wind.wear_rate(weather, tightness, @stance())
+// It's 0 for a tent that's only just wound up, and 1 for three coils.
+pub fn Tent.tightness(self) -> F64 {
+  (@wire.stored_energy() - bursting_energy) / (coiled_energy - bursting_energy)
 }
 
 pub fn Tent.stance(self) -> Stance {
@@ -241,7 +247,14 @@ fn Tent.step(edit self, gust: Gust?) -> Color? {
   if is_free { pushes += unfurling(@wire, @seconds_stuck) }
   pushes += shoves
   @wire.step(pushes)
-  @clamps.drop_slipped()
+  slipped = @clamps.drop_slipped()
+  if @was_wound_up and @is_loose() {
+    @burst_count += 1
+    @last_burst = if gust?.is_blowing() == true { :in_gust } else { :in_still_air }
+  }
+
+  @was_wound_up = not @is_loose() and energy > bursting_energy
+  slipped
 }
 
 // What the wind does just now, to the grip and to the wire.
@@ -254,8 +267,9 @@ fn Tent.buffeting(self, forecast: Gust?) -> (F64, List<Push>) {
 
   gust = forecast else return (0.0, [])
   if not gust.is_blowing() { return (0.0, []) }
-  wear = if @is_wound_up() { @wear_rate(gust.weather) * gust.swell() } else { 0.0 }
-  (wear, wind.shoves(gust, @wire.hoop, @clamps.on_wire.size))
+  shoves = wind.shoves(gust, @wire.hoop, @clamps.on_wire.size)
+  if not @is_wound_up() { return (0.0, shoves) }
+  (wind.wear_rate(gust.weather, @tightness(), @stance()) * gust.swell(), shoves)
 }
 
 fn Hand.push(self, wire: Wire) -> Push {

@@ -13,7 +13,7 @@ pub table Weather | title: Str {
 
 pub fn Weather.next_up(self) -> Weather? { Weather.all.get(Int(self) + 1) }
 
-const second = 1440
+pub const second = 1440
 const first_gust = 3 * second
 const gust_period = 6 * second
 const gust_length = 2 * second
@@ -50,6 +50,11 @@ pub fn Gust.heading(self) -> Vector {
 // How much of its full strength it has now, from 0 to 1.
 pub fn Gust.swell(self) -> F64 {
   (F64(min(@age, gust_length - @age)) * step_seconds / rise_seconds).clamp(0.0, 1.0)
+}
+
+// What's left of it is as good as this many seconds at full strength, or about that.
+pub fn Gust.force_to_come(self) -> F64 {
+  (@seconds_left() - rise_seconds / 2.0).clamp(0.0, F64(gust_length) * step_seconds - rise_seconds)
 }
 
 // How strong it looks and sounds, from 0 to 1.

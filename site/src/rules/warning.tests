@@ -1,0 +1,67 @@
+import ./advice { advice_for }
+import ./clamps { Color }
+import ./vector { vector, zero }
+import ./weather { Weather }
+import ./wind { coils_in, run_until }
+
+fn words_at(edit bout: Bout, seconds: F64, is_carried: Bool = false) -> Text {
+  run_until(edit bout, seconds, velocity: if is_carried { vector(0.0, 0.0, 1.0) } else { zero })
+  warning_for(bout)?.words() else ""
+}
+
+test "in a gale, the coach names one unused defense after another, until the coils are safe" {
+  set_time_limit(2m)
+  var bout = coils_in(:gale)
+  expect words_at(edit bout, 8.2, is_carried: true) == "A gust is coming! Stand still."
+  expect words_at(edit bout, 8.7) == "A gust is coming! Lower the whole tent to 25 cm."
+  bout.play(:hoist(-0.35))
+  expect words_at(edit bout, 8.8) == "A gust is coming!"
+  for tenth in 91..110 {
+    expect words_at(edit bout, F64(tenth) / 10.0) == "A gust is blowing!"
+    expect advice_for(bout) != :slipping
+  }
+
+  // The grip is still coming back, and there's nothing to ease off.
+  expect words_at(edit bout, 11.1) == "" and bout.tent.clamps.grip() < 0.9
+  expect advice_for(bout) != :slipping
+}
+
+test "the coach names a defense for just those coils that a gust would burst" {
+  set_time_limit(5m)
+  (weather, needed) = each((Weather.breezy, 1), (Weather.gale, 2))
+  coils = coils_in(weather)
+  for choice in 0..8 {
+    in_use = Defense.all.filter(defense => (choice >> Int(defense)) % 2 == 1)
+    var bout = copy coils
+    if in_use.has(:hold_low) { bout.play(:hoist(-0.35)) }
+    if in_use.has(:four_clamps) {
+      for spot in [12, 36] { bout.play(:clamp(spot)) }
+    }
+
+    _ = words_at(edit bout, 8.8, is_carried: not in_use.has(:stand_still))
+    named = warning_for(bout)?.defense
+    expect (named is none) == (in_use.size >= needed)
+    if named is some(defense) { expect not in_use.has(defense) }
+  }
+}
+
+test "a slack tent gets the warning, and needs no defense" {
+  set_time_limit(2m)
+  var bout = coils_in(:gale, degrees: 0.0)
+  expect words_at(edit bout, 8.5, is_carried: true) == "A gust is coming!"
+}
+
+test "after a burst the coach says whether a gust was blowing, until a clamp goes on" {
+  set_time_limit(2m)
+  (weather, time, is_in_gust) =
+    each((Weather.calm, 10.0, false), (Weather.breezy, 8.9, false), (Weather.breezy, 10.9, true))
+  var bout = coils_in(weather)
+  run_until(edit bout, time)
+  for color in Color.all { bout.play(:release(color)) }
+
+  // One long frame goes past the start of the gust, or its end.
+  _ = bout.advance(2000)
+  expect advice_for(bout) == if is_in_gust { :burst_in_gust } else { :burst }
+  bout.play(:clamp(24))
+  expect advice_for(bout) == :second_clamp and bout.tent.burst_count == 1
+}

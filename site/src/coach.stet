@@ -19,7 +19,7 @@ pub view Coach() {
     <div role="status">
       if @warning is some(warning) { <p><b>{warning.words()}</b></p> }
       if not @is_at_risk {
-        <p>{session.demonstration?.part.caption else words_for(@current)}</p>
+        <p>{session.demonstration?.caption() else words_for(@current)}</p>
       }
     </div>
     if session.clamp_count > 1 {

@@ -29,6 +29,19 @@ test "the lesson packs the tent, and earns nothing" {
   expect tab.attribute("Hamper", "aria-pressed") == "true" and tab.is_visible("Now: Open hoop")
 }
 
+test "the lesson packs the tent in a gale too, and changes no record" {
+  set_time_limit(5m)
+  tab = open_page()
+  records = `{"best_seconds":{"original":99.0,"gale original":99.0},"shapes":[]}`
+  tab.store(:local, "scorecard", records)
+  for button in ["Original bag", "Gale", "Show me"] { tab.click(button) }
+  wait(10s)
+  expect tab.texts(css(".coach p")) == ["A gust! Stand still until it has blown over."]
+  wait(21s)
+  expect tab.is_visible("Zipped!") and tab.is_visible("Your turn")
+  expect tab.is_visible("Best 99.0 s") and tab.stored(:local, "scorecard") == records
+}
+
 test "catching the lesson's tent as it's unzipped earns nothing" {
   set_time_limit(5m)
   tab = open_page()

@@ -1,5 +1,6 @@
 import ./bag { Bag }
 import ./shape { Shape, shape_of }
+import ./weather { Weather }
 
 test "the lesson makes each shape that it names, and packs every bag" {
   set_time_limit(2m)
@@ -13,4 +14,27 @@ test "the lesson makes each shape that it names, and packs every bag" {
 
   expect ends_as.values() == [:ring, :ring, :bent, :saddle, :eight, :coils, :coils]
   expect bout.is_packed
+}
+
+test "in the wind, the lesson uses and names each defense, and packs every bag" {
+  set_time_limit(10m)
+  weather = each(Weather.breezy, Weather.gale)
+  (chosen, steps) = each((Bag.hamper, 24), (Bag.holdall, 48), (Bag.original, 72), (Bag.original, 9))
+  var bout = Bout(chosen, weather: weather), lesson = Lesson()
+  var ends_as = Map<Part, Shape>(), captions = Set<Text>()
+  while not bout.is_packed {
+    if lesson.next_move(bout, F64(steps) / 1440.0) is some(move) { bout.play(move) }
+    expect bout.advance(steps) == [] and bout.seconds() < 30.0 and bout.tent.clamps.grip() > 0.3
+    ends_as[lesson.part] = shape_of(bout.tent.wire, bout.extent)
+    captions.add(lesson.caption())
+    if bout.gust() is some(gust) and gust.swell() == 1.0 and bout.tent.tightness() > 0.5 {
+      expect bout.tent.stance().speed < 0.05
+    }
+  }
+
+  expect ends_as.values() == [:ring, :ring, :ring, :bent, :saddle, :eight, :coils, :coils, :coils]
+  expect bout.tent.clamps.on_wire.size == 4 and bout.tent.height().is_near(0.25, 0.02)
+  for defense in ["Stand still", "four clamps", "25 cm"] {
+    expect captions.any(caption => caption.contains(defense))
+  }
 }

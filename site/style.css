@@ -23,6 +23,7 @@ main {
 
 .stage {
   position: relative;
+  container-type: size;
   overflow: hidden;
   background: #8fb862;
   user-select: none;
@@ -41,11 +42,22 @@ h1 {
   pointer-events: none;
 }
 
-.gauges, .windsock, .coach, .victory {
+.close-up, .gauges, .windsock, .coach, .victory {
   border-radius: 14px;
   background: #fffaf0ee;
   box-shadow: 0 4px 18px #17394a30;
 }
+
+.stage .close-up {
+  --width: max(min(182px, 47cqw), min(36cqw, 50cqh));
+  inset: 68px auto auto 16px;
+  width: var(--width);
+  height: clamp(0.7 * var(--width), 234px, var(--width));
+  background: var(--paper);
+  pointer-events: none;
+}
+
+.stage .close-up.lower { top: auto; bottom: 72px }
 
 .instruments { inset: 1rem 1rem auto auto; display: grid; gap: 0.4rem; width: 15rem; pointer-events: none }
 .gauges { display: grid; gap: 0.6rem; padding: 0.7rem 0.9rem 0.9rem }
@@ -152,17 +164,22 @@ aside h2 {
 .shapes .made svg { fill: #ffb03a; stroke: var(--ink) }
 
 /* This keeps its height when it's empty, so that nothing jumps when a clamp slips. */
-.clamps { min-height: 12.3rem; flex-shrink: 0; align-content: start }
-.clamp-chips { display: flex; flex-wrap: wrap; gap: 0.35rem }
-.clamp-chip { display: flex; border: 2px solid #e4dcc8; border-radius: 2rem; background: white }
+.clamps { min-height: 12.3rem; flex-shrink: 0; align-content: start; scroll-margin-top: 1.1rem }
+
+/* All four fit on one line, so that the sliders below stay put as clamps come and go. */
+.clamp-chips { display: grid; grid-template-columns: repeat(4, minmax(0, 1fr)); gap: 0.2rem }
+.clamp-chip { display: flex; padding-inline: 0.1rem; border: 2px solid #e4dcc8; border-radius: 2rem; background: white }
 .clamp-chip:has([aria-pressed="true"]) { border-color: var(--ink) }
-.clamp-chip i { width: 0.9rem; height: 0.9rem; border: 1px solid var(--ink); border-radius: 50% }
+.clamp-chip i { width: 0.7rem; height: 0.7rem; border: 1px solid var(--ink); border-radius: 50% }
 
 .clamp-chip button {
   display: flex;
   align-items: center;
-  gap: 0.35rem;
-  padding: 0.25rem 0.5rem;
+  flex: auto;
+  justify-content: center;
+  gap: 0.15rem;
+  padding: 0.35rem 0;
+  font-size: 0.75rem;
   border-radius: 2rem;
   background: none;
   text-transform: capitalize;
@@ -193,9 +210,11 @@ aside footer { position: sticky; bottom: 0; margin-top: auto; padding: 0.6rem 0;
 }
 
 @media (max-width: 900px) {
-  .instruments { inset: 0.5rem 0.5rem auto auto; width: 12.5rem }
+  .instruments { inset: 0.5rem 0.5rem auto auto; width: min(12.5rem, 48.5cqw) }
+  .stage .close-up { top: 40px; left: 6px }
   .gauges { gap: 0.3rem; padding: 0.4rem 0.7rem 0.6rem }
   .windsock { gap: 0.4rem; padding: 0.25rem 0.4rem }
+  .windsock svg { width: 3.4em }
   .instruments, .coach { font-size: 0.82rem }
   .coach { inset: auto 0.5rem 0.5rem; gap: 0.7rem; padding: 0.45rem 0.8rem }
   .grip { flex-basis: 3.5rem; width: 3.5rem }

@@ -2,6 +2,7 @@ import icons { Icon }
 
 import ./bag_panel { BagPanel, Gauges, Victory }
 import ./clamp_panel { ClampPanel }
+import ./close_up { CloseUp }
 import ./coach { Coach }
 import ./fanfare
 import ./help { Help }
@@ -17,6 +18,7 @@ view Page() {
     <section class="stage">
       <Stage/>
       <h1>"The Pop-Up Tent"</h1>
+      if session.is_bundle { <CloseUp/> }
       <div class="instruments">
         <div class="gauges"><Gauges/></div>
         <Windsock/>

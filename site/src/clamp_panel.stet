@@ -1,4 +1,5 @@
 // The clamps that are on the wire, and the sliders that work the selected one or the whole tent.
+import browser
 import icons { Icon }
 
 import ./picture/clamp_art { paint_of }
@@ -10,7 +11,7 @@ import ./rules/wind { sheltered_height }
 import ./session
 
 pub view ClampPanel() {
-  <section class="clamps" tabindex="-1">
+  <section class="clamps" tabindex="-1" on.mount={await reveal_when_needed(element)}>
     <header>
       <h2>"Clamps"</h2>
       <button class="small" disabled={not session.can_add_clamp} on.click={session.add_clamp()}>
@@ -40,6 +41,16 @@ pub view ClampPanel() {
       </p>
     }
   </section>
+}
+
+// On a phone, choosing the bag or the weather scrolls the sliders away. A first clamp brings them
+// back.
+fn reveal_when_needed(panel: HTMLElement) {
+  loop {
+    await until session.clamp_count > 0
+    panel.scroll_into_view(block: :nearest)
+    await until session.clamp_count == 0
+  }
 }
 
 // An arrow key that works a slider mustn't move the clamp as well.

@@ -127,3 +127,15 @@ test "the mouse lowers the coils by their slider, and the arrows on it move no o
   expect shows_red_clamp(tab, vector(-0.9, 0.3, 0.0))
   expect shows_blue_clamp(tab, vector(-0.24, 0.3, 0.0))
 }
+
+test "the sliders stay where they are as clamps come and go" {
+  set_time_limit(2m)
+  tab = open_page()
+  (width, height) = each((1100, 760), (390, 800))
+  tab.resize(width, height)
+  wait(200ms)
+  clamp_four_sides(tab)
+  with_four = tab.bounding_boxes(css("input[type=range]"))
+  for color in ["red", "blue"] { tab.click("Release {color}") }
+  expect tab.bounding_boxes(css("input[type=range]")) == with_four
+}

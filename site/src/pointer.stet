@@ -11,9 +11,6 @@ import ./rules/clamps { Color }
 // A press that strays fewer pixels than this is a tap.
 const tap_slop = 5.0
 
-// A tent that's no wider than this, in centimeters, is a bundle, which can be carried by its wire.
-const bundle_width = 140
-
 // What a drag does. It's settled at the press, so that it can't change under the player's hand.
 type Effect = move_clamp(Color) | pull(Spot) | carry(clamp_count: Int)
 
@@ -51,10 +48,9 @@ pub fn press(event: PointerEvent) {
 }
 
 fn effect_of(target: Target) -> Effect {
-  is_bundle = session.clamp_count > 0 and session.bout.extent.width <= bundle_width
   match target {
     :clamp(color) => :move_clamp(color)
-    :wire(spot) if not is_bundle => :pull(spot)
+    :wire(spot) if not session.is_bundle => :pull(spot)
     :skin if session.clamp_count == 0 => :pull(front_spot())
     else => :carry(session.clamp_count)
   }

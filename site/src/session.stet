@@ -13,6 +13,10 @@ import ./rules/vector { Vector, up, zero }
 import ./rules/weather { Weather }
 import ./rules/wire { step_seconds }
 
+// A tent that's no wider than this, in centimeters, is a bundle. It's shown close up, and can be
+// carried by its wire.
+const bundle_width = 140
+
 pub var bout = Bout(:hamper)
 pub var skin = Skin(Hoop.open())
 pub var seconds_packed = 0.0
@@ -36,6 +40,8 @@ pub live colors_in_use = if @bout.is_packed {
 }
 
 pub live clamp_count = @colors_in_use.size
+
+pub live is_bundle = @clamp_count > 0 and @bout.extent.width <= bundle_width
 
 pub live can_add_clamp =
   @clamp_count < Color.all.size and not @bout.is_packed and not @bout.is_leaping

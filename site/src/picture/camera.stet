@@ -53,6 +53,28 @@ pub fn Camera.new(orbit: Orbit, width: F64, height: F64) -> Camera {
   }
 }
 
+// A camera with this point in the middle of its picture, where a meter takes `scale` pixels.
+pub fn Camera.centered_on(
+  center: Vector,
+  right: Vector,
+  forward: Vector,
+  scale: F64,
+  width: F64,
+  height: F64,
+) -> Camera {
+  upward = right.cross(forward)
+  Camera {
+    width,
+    height,
+    yaw: (-right.z).atan2(right.x),
+    right,
+    forward,
+    upward,
+    eye: center - forward * distance - upward * ((focus_line - 0.5) * height / scale),
+    focal_length: scale * distance,
+  }
+}
+
 pub fn Camera.project(self, point: Vector) -> Pixel {
   offset = point - @eye
   depth = max(offset.dot(@forward), 0.5)

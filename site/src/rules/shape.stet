@@ -17,9 +17,12 @@ pub table Shape | title: Str {
 
 pub fn shape_of(wire: Wire, extent: Extent) -> Shape {
   (axis, center) = (face_on(wire.hoop), wire.hoop.center())
-  turns = turns_about(axis, spot => wire.frames[spot].tangent)
   laps = turns_about(axis, spot => wire.hoop.point(spot) - center)
-  classify(turns, laps, wire.stored_energy().to_int_clamped(), extent.thickness > 35)
+  classify(turn_count(wire), laps, wire.stored_energy().to_int_clamped(), extent.thickness > 35)
+}
+
+pub fn turn_count(wire: Wire) -> Int {
+  turns_about(face_on(wire.hoop), spot => wire.frames[spot].tangent)
 }
 
 // Going once along the wire, its heading makes some full turns, and it makes some laps of its
@@ -44,7 +47,7 @@ fn turns_about(axis: Vector, direction_at: fn(Spot) -> Vector) -> Int {
 }
 
 // The unit direction in which the joints spread least.
-fn face_on(hoop: Hoop) -> Vector {
+pub fn face_on(hoop: Hoop) -> Vector {
   center = hoop.center()
   var x = zero, y = zero, z = zero
   for joint in hoop.joints {

@@ -2,8 +2,8 @@ import test_tabs { BrowserTab, css, wait }
 
 import ./picture/camera { Camera, Orbit }
 import ./player {
-  blue_place, clamp_both_sides, click_at, color_of, hold_and_move, open_page, pixel_of, red_paint,
-  red_place, shows_blue_clamp, shows_red_clamp,
+  blue_place, bundle_place, clamp_both_sides, click_at, color_of, fold, hold_and_move, open_page,
+  pixel_of, red_paint, red_place, shows_blue_clamp, shows_red_clamp,
 }
 import ./rules/vector { vector }
 
@@ -166,4 +166,24 @@ test "two fingers zoom by as much as they spread, as far as the limit, and move 
   pinch(tab, 60.0)
   expect is_zoomed_to(tab, 0.75)
   expect tab.count(css(".clamp-chip")) == 2 and tab.texts(css(".slider b")) == ["0°", "0°", "60 cm"]
+}
+
+test "a finger can carry coils by their middle, though four clamps crowd round it" {
+  set_time_limit(5m)
+  tab = open_page()
+  tab.resize(390, 800)
+  wait(200ms)
+  fold(tab, "360")
+  for _ in 0..2 { tab.click("Add a clamp") }
+  offset = vector(0.25, 0.0, 0.0)
+  (from, to) = (pixel_of(tab, bundle_place), pixel_of(tab, bundle_place + offset))
+  tab.finger_down(css("#scene"), from.x, from.y)
+  tab.finger_move(css("#scene"), to.x, to.y)
+  tab.finger_up()
+  wait(1s)
+  expect shows_red_clamp(tab, red_place + offset) and tab.count(css(".clamp-chip")) == 4
+
+  // Each clamp can still be taken hold of.
+  click_at(tab, red_place + offset)
+  expect tab.texts(css(".clamp-chip [aria-pressed=true]")) == ["red"]
 }

@@ -10,11 +10,14 @@ pub type Target = clamp(Color) | wire(Spot) | skin
 
 // In pixels.
 const clamp_reach = 22.0
+const jaw_reach = 9.0
 
 // In meters.
 const tent_reach = 0.13
+const middle_reach = 0.22
 
 pub fn target_at(tent: Tent, web: [Vector], camera: Camera, x: F64, y: F64) -> Target? {
+  if is_crowded_middle(tent, camera, x, y) { return :skin }
   if clamp_at(tent, camera, x, y) is some(color) { return :clamp(color) }
 
   // A press near the marked spot snaps to it, so that the first two clamps end up exactly opposite.
@@ -26,6 +29,17 @@ pub fn target_at(tent: Tent, web: [Vector], camera: Camera, x: F64, y: F64) -> T
   closest = try spots.min_by(spot => miss(camera, tent.wire.hoop.point(spot), x, y))
   if miss(camera, tent.wire.hoop.point(closest), x, y) < tent_reach { return :wire(closest) }
   if web.any(knot => miss(camera, knot, x, y) < tent_reach) { :skin } else { none }
+}
+
+// Three or four clamps on coils would leave nothing to carry them by. So near the middle, only a
+// press right on a clamp's jaw takes that clamp.
+fn is_crowded_middle(tent: Tent, camera: Camera, x: F64, y: F64) -> Bool {
+  tent.clamps.on_wire.size > 2
+    and tent.is_wound_up()
+    and miss(camera, tent.wire.hoop.center(), x, y) < middle_reach
+    and tent.clamps.on_wire.all((_, clamp) => {
+      camera.project(clamp.pose.position).distance_to(x, y) > jaw_reach
+    })
 }
 
 fn clamp_at(tent: Tent, camera: Camera, x: F64, y: F64) -> Color? {

@@ -3,15 +3,14 @@ import widgets/dialog
 import widgets/shortcuts
 
 import ./keyboard
+import ./session
 
 pub view Help() {
-  var is_open = false
-
-  <button class="ghost icon" aria-label="How to play" on.click={@is_open = true}>
+  <button class="ghost icon" aria-label="How to play" on.click={session.show_help(true)}>
     <Icon name={icons.info}/>
   </button>
-  if @is_open {
-    <dialog.Dialog class="help" aria-label="Controls" on.close={@is_open = false}>
+  if session.is_help_open {
+    <dialog.Dialog class="help" aria-label="Controls" on.close={session.show_help(false)}>
       <div class="columns">
         <div>
           // Otherwise the button would get the focus, and a small screen would scroll down to it.
@@ -33,6 +32,11 @@ pub view Help() {
           <p>
             <b>"Drag the grass"</b>" to look around. To zoom, pinch, or use the wheel with Ctrl."
           </p>
+          <h3>"In the wind"</h3>
+          <p>
+            "A gust wears down the grip. Stand still, use four clamps, or hold the tent at 25 cm. "
+            "Three coils need one of those when it's breezy, and two in a gale."
+          </p>
         </div>
         <div>
           <h3>"Keyboard"</h3>
@@ -44,7 +48,7 @@ pub view Help() {
           <shortcuts.Sheet commands={keyboard.view_commands}/>
         </div>
       </div>
-      <button class="primary" on.click={@is_open = false}>"Back to the tent"</button>
+      <button class="primary" on.click={session.show_help(false)}>"Back to the tent"</button>
     </dialog.Dialog>
   }
 }

@@ -29,6 +29,8 @@ var steps_owed = 0.0
 pub var demonstration: Lesson? = none
 pub var had_help = false
 
+pub var is_help_open = false
+
 pub live shape = shape_of(@bout.tent.wire, @bout.extent)
 
 pub live blowing = if @bout.gust() is some(gust) and gust.is_blowing() { some(gust) } else { none }
@@ -72,6 +74,8 @@ fn begin(take fresh: Bout) {
   @had_help = false
 }
 
+pub fn show_help(is_open: Bool) { @is_help_open = is_open }
+
 pub fn select(color: Color) { @last_touched = color }
 
 pub fn select_next() {
@@ -113,6 +117,9 @@ pub fn nudge(color: Color, offset: Vector = zero, roll: F64 = 0.0, twist: F64 = 
 }
 
 pub fn tick(seconds: F64) {
+  // The help would hide a gust's warning, so a windy bout waits for it to close.
+  if @is_help_open and @bout.weather != :calm { return }
+
   if @bout.is_packed { zip_up(seconds) } else { wrestle(seconds) }
   @skin.follow(@bout.tent.wire.hoop, seconds, blowing: @blowing)
   fanfare.tick(seconds)

@@ -66,3 +66,17 @@ test "the calm has no warnings" {
     expect warning(tab) == ""
   }
 }
+
+test "no gust comes while the help hides its warning, though the calm's clock runs on" {
+  set_time_limit(2m)
+  tab = open_page()
+  (weather, clock) = each(("Gale", "1.0 s"), ("Calm", "4.0 s"))
+  tab.click(weather)
+  tab.press("c")
+  wait(500ms)
+  tab.click("How to play")
+  wait(3s)
+  tab.click("Back to the tent")
+  wait(500ms)
+  expect tab.texts(css(".tally dd"))[0] == clock[..] and warning(tab) == ""
+}

@@ -11,8 +11,8 @@ pub live card = @saved.value
 task record_time {
   run while session.bout.is_packed and not session.had_help
 
-  (bag, weather, seconds) = (session.bout.bag, session.bout.weather, session.bout.seconds())
-  @saved.change(it => it.add_time(bag, weather, seconds))
+  won = session.bout
+  @saved.change(it => it.add_win(won))
 }
 
 // A shape has to be held for a moment, since a bursting tent flashes through all of them.

@@ -104,6 +104,10 @@ pub fn Bout.advance(edit self, steps: Int) -> List<Color> {
 
   spec has_begun = old @clock > 0 or (old @tent.clamps).on_wire.size > 0
   claim @clock == old @clock + if has_begun and not old @is_packed { steps } else { 0 }
+  claim before Tent.advance(_, count, given, from) {
+    count == steps and from == old @clock and given == if has_begun { old @weather } else { :calm }
+  }
+
   claim if old @is_packed { identical(self, old self) }
   claim if not old @is_packed {
     @is_packed

@@ -2,6 +2,7 @@
 import json { Json }
 
 import ./bag { Bag }
+import ./bout { Bout }
 import ./shape { Shape }
 import ./weather { Weather }
 
@@ -20,17 +21,22 @@ pub fn Scorecard.best_for(self, bag: Bag, weather: Weather) -> F64? {
 
 pub fn Scorecard.has_made(self, shape: Shape) -> Bool { @shapes.has(shape.name) }
 
-pub fn Scorecard.add_time(edit self, bag: Bag, weather: Weather, seconds: F64) {
-  claim @best_for(bag, weather) is not none
-  claim every other_bag: Bag {
-    every other: Weather {
-      (other_bag == bag and other == weather)
-        or identical(@best_for(other_bag, other), old @best_for(other_bag, other))
+// The time goes under the bout's own bag and weather, which are fixed when it's made.
+pub fn Scorecard.add_win(edit self, bout: Bout) {
+  claim if bout.is_packed { @best_for(bout.bag, bout.weather) is not none }
+  claim every bag: Bag {
+    every weather: Weather {
+      (bout.is_packed and bag == bout.bag and weather == bout.weather)
+        or identical(@best_for(bag, weather), old @best_for(bag, weather))
     }
   }
 
   claim identical(@shapes, old @shapes)
 
+  if bout.is_packed { @add_time(bout.bag, bout.weather, bout.seconds()) }
+}
+
+fn Scorecard.add_time(edit self, bag: Bag, weather: Weather, seconds: F64) {
   @best_seconds[key_of(bag, weather)] = min(seconds, @best_for(bag, weather) else seconds)
 }
 

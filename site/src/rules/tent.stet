@@ -188,6 +188,8 @@ pub fn Tent.tightness(self) -> F64 {
 }
 
 pub fn Tent.stance(self) -> Stance {
+  claim result.clamp_count == @clamps.on_wire.size
+
   clamp_count = @clamps.on_wire.size
   var travel = zero, height = 0.0
   for _, clamp in @clamps.on_wire {
@@ -215,9 +217,14 @@ pub fn Tent.advance(
   claim slipped_only(result, old @clamps, @clamps)
   claim @clamps.on_wire.size <= old @clamps.on_wire.size
 
+  // Each step gets the gust of its own moment, however the steps are shared out among frames.
+  claim Tent.step.calls.size == max(0, steps)
+  claim before Tent.step(_, given) { given == gust_at(weather, clock + Tent.step.calls.size) }
+
   var slipped = List<Color>()
   for done in 0..steps {
     invariant is_clean_trip(old @wire.hoop, @wire.hoop, done)
+    invariant Tent.step.calls.size == done
 
     if @step(gust_at(weather, clock + done)) is some(color) { slipped.push(color) }
   }
@@ -235,6 +242,8 @@ fn Tent.step(edit self, gust: Gust?) -> Color? {
   claim before Wire.step(_, given) {
     every color: Color { clamps.is_pushed((old @clamps).spot_of(color), given) }
   }
+
+  claim before Tent.buffeting(_, given) { given == gust }
 
   energy = @wire.stored_energy()
   is_free = @hand is none and @is_loose()

@@ -33,6 +33,8 @@ pub fn warning_for(bout: Bout) -> Warning? {
 }
 
 fn defense_for(tent: Tent, gust: Gust) -> Defense? {
+  claim if result == :four_clamps { tent.clamps.on_wire.size != 4 }
+
   if not tent.is_wound_up() { return none }
 
   // A tent that's on its way down is as good as lowered.

@@ -35,6 +35,8 @@ pub type Defense = stand_still | hold_low | four_clamps
 
 // It's 0 if the defense is in full use, and 1 at 1 m/s, at 60 cm or in two clamps.
 pub fn Stance.lack_of(self, defense: Defense) -> F64 {
+  claim if defense == :four_clamps and @clamp_count == 4 { result == 0.0 }
+
   match defense {
     :stand_still => @speed
     :hold_low => max(0.0, @height - sheltered_height) / (0.6 - sheltered_height)

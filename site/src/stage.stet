@@ -10,6 +10,9 @@ import ./scene
 import ./session
 import ./viewpoint
 
+// The backdrop is slow to paint, so it follows a gust only 24 times a second.
+live stir = session.blowing.map(gust => Gust { ..gust, age: gust.age / 60 * 60 })
+
 pub view Stage() {
   <canvas id="backdrop" aria-hidden="true" on.mount={await keep_backdrop(element)}></canvas>
   <canvas
@@ -32,9 +35,9 @@ pub view Stage() {
 fn keep_backdrop(canvas: HTMLCanvasElement) {
   var painted: (Camera, Gust?)? = none
   loop {
-    await until (viewpoint.camera, session.blowing) != painted
-    painted = (viewpoint.camera, session.blowing)
-    stirring = if scene.is_motion_reduced() { none } else { session.blowing }
+    await until (viewpoint.camera, @stir) != painted
+    painted = (viewpoint.camera, @stir)
+    stirring = if scene.is_motion_reduced() { none } else { @stir }
     if Brush.on(canvas, viewpoint.camera) is some(brush) { paint_campsite(brush, stirring) }
   }
 }

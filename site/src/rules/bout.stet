@@ -34,6 +34,8 @@ pub type Bout {
   pub readonly is_leaping: Bool = false,
   // The clock counts steps, and starts with the first clamp.
   pub readonly clock: Int = 0,
+  // Part of the bout was fought for another bag.
+  pub readonly was_swapped: Bool = false,
 }
   claim @extent == measure(@tent.wire.hoop)
   // A packed tent's measurements fit the bag, and no part of its wire sticks out.
@@ -48,12 +50,15 @@ pub type Bout {
 
 pub fn Bout.new(chosen: Bag, weather: Weather = :calm) -> Bout {
   claim result.bag == chosen and result.weather == weather and result.clock == 0
+  claim not result.was_swapped
 
   tent = Tent()
   Bout { extent: measure(tent.wire.hoop), tent, bag: chosen, weather }
 }
 
 pub fn Bout.seconds(self) -> F64 { F64(@clock) * step_seconds }
+
+fn Bout.has_begun(self) -> Bool { @clock > 0 or @tent.clamps.on_wire.size > 0 }
 
 // The gust that's blowing, or that has been announced.
 pub fn Bout.gust(self) -> Gust? {
@@ -67,6 +72,7 @@ pub fn Bout.play(edit self, move: Move) {
   // No move touches the wire itself. It only answers to forces, as time passes.
   claim identical(@tent.wire, old @tent.wire)
   claim @bag == old @bag and @weather == old @weather and @clock == old @clock
+  claim @was_swapped == old @was_swapped
   claim if move is :release(color) and not @is_packed {
     clamps.released_only(color, old @tent.clamps, @tent.clamps)
   }
@@ -96,11 +102,25 @@ pub fn Bout.play(edit self, move: Move) {
   }
 }
 
+// The new bag is offered the tent as time passes, just as the old one was.
+pub fn Bout.swap_bag(edit self, chosen: Bag) {
+  claim if old @is_packed { identical(self, old self) } else { @bag == chosen }
+  claim identical(self, Bout { ..old self, bag: @bag, was_swapped: @was_swapped })
+  claim @gust() == old @gust()
+
+  spec has_begun = old @clock > 0 or (old @tent.clamps).on_wire.size > 0
+  claim @was_swapped == (old @was_swapped or (has_begun and @bag != old @bag))
+
+  if @is_packed or chosen == @bag { return }
+  @bag = chosen
+  if @has_begun() { @was_swapped = true }
+}
+
 // Returns the clamps that slipped off.
 pub fn Bout.advance(edit self, steps: Int) -> List<Color> {
   claim is_clean_trip(old @tent.wire.hoop, @tent.wire.hoop, steps)
   claim slipped_only(result, old @tent.clamps, @tent.clamps)
-  claim @bag == old @bag and @weather == old @weather
+  claim @bag == old @bag and @weather == old @weather and @was_swapped == old @was_swapped
 
   spec has_begun = old @clock > 0 or (old @tent.clamps).on_wire.size > 0
   claim @clock == old @clock + if has_begun and not old @is_packed { steps } else { 0 }
@@ -117,7 +137,7 @@ pub fn Bout.advance(edit self, steps: Int) -> List<Color> {
   claim @is_leaping == (old @is_leaping and @tent.wire.stored_energy() >= 2.0)
 
   if @is_packed { return [] }
-  is_running = @clock > 0 or @tent.clamps.on_wire.size > 0
+  is_running = @has_begun()
   slipped = @tent.advance(steps, weather: if is_running { @weather } else { :calm }, clock: @clock)
   if is_running { @clock += steps }
   @is_leaping = @is_leaping and @tent.wire.stored_energy() >= open_energy
@@ -133,6 +153,7 @@ pub fn Bout.unzipped(self) -> Bout {
   claim is_clean_move(@tent.wire.hoop, result.tent.wire.hoop)
   claim result.is_leaping
   claim result.bag == @bag and result.weather == @weather and result.clock == 0
+  claim not result.was_swapped
 
   tent = @tent.thrown_from(bag.position + up * (@bag.height() + 0.3))
   Bout { extent: measure(tent.wire.hoop), tent, bag: @bag, weather: @weather, is_leaping: true }

@@ -1,5 +1,6 @@
 import math { tau }
 
+import ./scorecard { Scorecard }
 import ./tent { wait }
 import ./vector { vector }
 import ./wind { coils_in, run_until }
@@ -259,5 +260,86 @@ test "a hoist moves every clamp alike, and only the way that it's asked" (
   expect min(0.0, F64(asked) / 10.0) - 1e-9 <= rise <= max(0.0, F64(asked) / 10.0) + 1e-9
   for i, goal in goals(bout) {
     expect (goal - before[i] - up * rise).length() < 1e-9 and 0.0 < goal.y <= 1.5 + 1e-9
+  }
+}
+
+test "a tent at the bag is packed by a swap to one that it fits, and then keeps that bag" {
+  set_time_limit(2m)
+  var bout = coiled_for(:original, 0.8)
+  ease_to_bag(edit bout)
+  expect bout.is_at_bag() and not bout.is_packed
+  bout.swap_bag(:holdall)
+  expect bout.advance(24) == [] and bout.is_packed and bout.bag == :holdall
+
+  packed = copy bout
+  bout.swap_bag(each(Bag.hamper, Bag.original))
+  expect bout == packed
+}
+
+test "a bag that's swapped in over a tent too large for it neither takes it nor moves it" {
+  set_time_limit(2m)
+  var bout = coiled_for(:original, 1.2)
+  ease_to_bag(edit bout)
+  var unswapped = copy bout
+  bout.swap_bag(:holdall)
+  expect bout.advance(1440) == [] and unswapped.advance(1440) == []
+  expect bout.is_at_bag() and not bout.is_packed and bout.tent == unswapped.tent
+}
+
+test "swapping on every frame changes nothing about a gust, or the burst that it brings" {
+  set_time_limit(2m)
+  var steady = coils_in(:gale), swapped = copy steady
+  for frame in 0..4 * 60 {
+    swapped.swap_bag(Bag.all[frame % 3])
+    expect swapped.advance(24) == steady.advance(24)
+    expect swapped.tent == steady.tent and swapped.gust() == steady.gust()
+  }
+
+  expect swapped.tent.burst_count == 1 and swapped.seconds().is_near(12.0, 1e-9)
+}
+
+test "an unzipped tent leaps on through a swap, which comes before its bout has begun" {
+  set_time_limit(2m)
+  var won = coiled_for(:hamper, 0.66)
+  won.swap_bag(:holdall)
+  ease_to_bag(edit won)
+  expect won.is_packed and won.was_swapped
+
+  var bout = won.unzipped()
+  bout.swap_bag(:original)
+  expect bout.advance(24) == [] and bout.is_leaping
+  expect bout.bag == :original and not bout.was_swapped
+}
+
+test "a bout's bag counts as swapped from the first clamp on, even if that has come off again" {
+  (steps, is_released) = each((0, false), (24, true))
+  var bout = Bout(:hamper)
+  _ = bout.advance(144)
+  bout.swap_bag(:holdall)
+  expect not bout.was_swapped
+  bout.play(:clamp(24))
+  _ = bout.advance(steps)
+  if is_released { bout.play(:release(:red)) }
+  bout.swap_bag(:original)
+  expect bout.was_swapped
+}
+
+test "a win sets a best time only if the whole bout was fought for its bag" {
+  set_time_limit(2m)
+  coils = coiled_for(:holdall, 0.66)
+  cases: List<(List<Bag>, List<Bag>)> = [
+    ([:holdall], [:holdall]),
+    ([:hamper], []),
+    ([:original], []),
+    ([:original, :holdall], []),
+  ]
+
+  for (choices, recorded) in cases {
+    var bout = copy coils, card = Scorecard {}
+    for chosen in choices { bout.swap_bag(chosen) }
+    ease_to_bag(edit bout)
+    card.add_win(bout)
+    expect bout.is_packed
+    expect Bag.all.filter(chosen => card.best_for(chosen, :calm) is not none) == recorded
   }
 }

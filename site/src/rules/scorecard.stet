@@ -21,9 +21,11 @@ pub fn Scorecard.best_for(self, bag: Bag, weather: Weather) -> F64? {
 
 pub fn Scorecard.has_made(self, shape: Shape) -> Bool { @shapes.has(shape.name) }
 
-// The time goes under the bout's own bag and weather, which are fixed when it's made.
+// A time goes under the bag and weather in which the whole bout was fought. A bout whose bag was
+// swapped has no such bag.
 pub fn Scorecard.add_win(edit self, bout: Bout) {
-  claim if bout.is_packed { @best_for(bout.bag, bout.weather) is not none }
+  claim if bout.is_packed and not bout.was_swapped { @best_for(bout.bag, bout.weather) is not none }
+  claim if bout.was_swapped { identical(self, old self) }
   claim every bag: Bag {
     every weather: Weather {
       (bout.is_packed and bag == bout.bag and weather == bout.weather)
@@ -33,7 +35,7 @@ pub fn Scorecard.add_win(edit self, bout: Bout) {
 
   claim identical(@shapes, old @shapes)
 
-  if bout.is_packed { @add_time(bout.bag, bout.weather, bout.seconds()) }
+  if bout.is_packed and not bout.was_swapped { @add_time(bout.bag, bout.weather, bout.seconds()) }
 }
 
 fn Scorecard.add_time(edit self, bag: Bag, weather: Weather, seconds: F64) {

@@ -15,7 +15,7 @@ pub view BagPanel() {
           class="plain"
           aria-label={bag.title}
           aria-pressed={session.bout.bag == bag}
-          on.click={if session.bout.bag != bag or session.bout.is_packed { session.start(bag) }}
+          on.click={session.choose_bag(bag)}
         >
           <b>{bag.title}</b>
           <small>"{bag.width} × {bag.thickness} cm"</small>
@@ -85,6 +85,9 @@ pub view Victory() {
     <p role="status">
       "{extent.width} cm wide and {extent.thickness} cm thick, in {seconds.to_fixed(1)} s."
     </p>
+    if session.bout.was_swapped and not session.had_help {
+      <small>"The bag was swapped, so this sets no best time."</small>
+    }
     <div class="row">
       if session.had_help {
         <button class="primary" autofocus on.click={session.start(bag)}>"Your turn"</button>

@@ -44,7 +44,7 @@ test "a figure eight is refused by the holdall, but will do for the hamper" {
   set_time_limit(5m)
   tab = open_page()
   for title in ["Holdall", "Hamper"] {
-    tab.click(title)
+    for button in ["Start over", title] { tab.click(button) }
     fold(tab, "300")
     ease_to_bag(tab)
     expect tab.is_visible("Zipped!") == (title == "Hamper")

@@ -32,6 +32,11 @@ pub view Help() {
           <p>
             <b>"Drag the grass"</b>" to look around. To zoom, pinch, or use the wheel with Ctrl."
           </p>
+          <h3>"Swapping the bag"</h3>
+          <p>
+            "Choose another bag at any time before it's packed, and you keep your fold. "
+            "If you swap once the clock has started, the bout sets no best time."
+          </p>
           <h3>"In the wind"</h3>
           <p>
             "A gust wears down the grip. Stand still, use four clamps, or hold the tent at 25 cm. "

@@ -60,10 +60,11 @@ pub fn shows_blue_clamp(tab: BrowserTab, point: Vector) -> Bool {
   color_of(tab, point) == TestColor { r: 36, g: 104, b: 224, a: 255 }
 }
 
-// Brings the clamps to 66 cm apart, and twists the blue one. The tent ends up round `bundle_place`.
-pub fn fold(tab: BrowserTab, twist: Str) {
+// Brings the clamps together, and twists the blue one. At 66 cm apart, the tent ends up round
+// `bundle_place`.
+pub fn fold(tab: BrowserTab, twist: Str, gap: F64 = 0.66) {
   clamp_both_sides(tab)
-  hold_and_move(tab, blue_place, vector(-0.24, 0.6, 0.0), 5)
+  hold_and_move(tab, blue_place, red_place + vector(gap, 0.0, 0.0), 5)
   tab.pointer_up()
   tab.type("Twist", twist)
   wait(3500ms)

@@ -55,6 +55,11 @@ pub live selected = if @colors_in_use.has(@last_touched) { some(@last_touched) }
 pub fn start(bag: Bag) { begin(Bout(bag, weather: @bout.weather)) }
 pub fn start_in(weather: Weather) { begin(Bout(@bout.bag, weather: weather)) }
 
+// A swap isn't a move, so it doesn't take over from the lesson.
+pub fn choose_bag(bag: Bag) {
+  if @bout.is_packed { start(bag) } else { @bout.swap_bag(bag) }
+}
+
 pub fn show_me() {
   start(@bout.bag)
   @demonstration = Lesson()

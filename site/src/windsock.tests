@@ -4,7 +4,7 @@ import ./player { open_page }
 
 with test_tabs
 
-fn warning(tab: BrowserTab) -> Text { tab.texts(css(".windsock :is(b, span)")).join(" ") }
+pub fn warning(tab: BrowserTab) -> Text { tab.texts(css(".windsock :is(b, span)")).join(" ") }
 
 test "each gust is counted down, with the same times and sides at any frame rate" {
   set_time_limit(10m)

@@ -5,6 +5,9 @@ import ./rules/vector { vector }
 
 with test_tabs
 
+const keep_still = "It fits, but keep still until the gust has passed."
+pub const it_fits = "It fits! Take it by the middle, and ease it over to the bag. Slowly…"
+
 test "any move takes over from the lesson, and so does starting over" {
   set_time_limit(2m)
   tab = open_page()
@@ -27,8 +30,7 @@ test "coils that are carried through a gust burst, after a warning, and the coac
   tab.click("Breezy")
   fold(tab, "360")
   wait(3500ms)
-  expect tab.texts(css(".coach p"))
-    == ["A gust is coming!", "It fits! Take it by the middle, and ease it over to the bag. Slowly…"]
+  expect tab.texts(css(".coach p")) == ["A gust is coming!", keep_still]
 
   // The clock reads 8.2 s. This goes at 1 m/s, toward the near shore and then back.
   shore = bundle_place + vector(0.0, 0.0, 1.4)
@@ -41,4 +43,33 @@ test "coils that are carried through a gust burst, after a warning, and the coac
   expect tab.texts(css(".bursts dd")) == ["1"]
   expect tab.texts(css(".coach p"))
     == ["It burst while a gust was blowing. Clamp it again at the white ring."]
+}
+
+test "in a gale at 25 cm, coils in two clamps wait out a gust, and those in four are sent on" {
+  set_time_limit(5m)
+  tab = open_page()
+  clamp_count = each(2, 4)
+  for button in ["Original bag", "Gale"] { tab.click(button) }
+  fold(tab, "0")
+  tab.type("Twist", "360")
+  wait(2500ms)
+  for _ in 2..clamp_count { tab.click("Add a clamp") }
+  tab.type("Tent height", "25")
+  wait(1300ms)
+  expect tab.texts(css(".tally dd"))[0] == "8.5 s"
+  expect tab.attribute(css(".grip"), "aria-valuenow") == "100"
+
+  // At 9.5 s, the gust has flapped coils in two clamps to more than 25 cm thick.
+  blown = "The gust is blowing the coils out of shape. Keep still until the gust has passed."
+  for (news, if_two, pause) in [
+    ("A gust is coming!", keep_still, 700ms),
+    ("A gust is blowing!", keep_still, 300ms),
+    ("A gust is blowing!", blown, 2s),
+  ] {
+    expect tab.texts(css(".coach p")) == [news, if clamp_count == 2 { if_two } else { it_fits }]
+    expect tab.count(css(".coach.pleased")) == if clamp_count == 2 { 0 } else { 1 }
+    wait(pause)
+  }
+
+  expect tab.texts(css(".coach.pleased p")) == [it_fits]
 }

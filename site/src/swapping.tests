@@ -1,12 +1,12 @@
 import test_tabs { BrowserTab, css, wait }
 
+import ./coach { it_fits }
 import ./player { above_bag, ease_to_bag, fold, hold_and_move, open_page }
 import ./rules/vector { vector }
 import ./windsock { warning }
 
 with test_tabs
 
-const it_fits = "It fits! Take it by the middle, and ease it over to the bag. Slowly…"
 const no_best_time = "The bag was swapped, so this sets no best time."
 const no_records: List<Text> = ["Not packed", "Not packed", "Not packed"]
 

@@ -3,6 +3,7 @@ import ./bout { Bout }
 import ./clamp { Clamp }
 import ./hoop { segment_count }
 import ./vector { across }
+import ./warning { is_risky_to_carry }
 import ./weather { gust_at, second }
 
 pub type Advice =
@@ -20,10 +21,12 @@ pub type Advice =
   | rolled
   | not_level
   | blown_open
+  | blown_at_risk
   | extra_clamps
   | not_opposite
   | out_of_line
   | unsettled
+  | keep_still
   | carry
   | slipping
   | too_wide
@@ -44,10 +47,12 @@ pub table words_for(advice: Advice) -> Str {
   :rolled         => "A clamp is rolled, which skews the coils. Roll it back to 0°."
   :not_level      => "The clamps aren't level. Set them at the same height."
   :blown_open     => "The gust is blowing the coils out of shape. Let it pass."
+  :blown_at_risk  => "The gust is blowing the coils out of shape. Keep still until the gust has passed."
   :extra_clamps   => "The extra clamps are holding it out of shape. Release them, and let it settle."
   :not_opposite   => "The clamps aren't opposite. Release one, and clamp the wire at the white ring."
   :out_of_line    => "The clamps are out of line. Move one sideways, until they face each other."
   :unsettled      => "The wire hasn't settled into coils. If it won't, untwist it and wind it again."
+  :keep_still     => "It fits, but keep still until the gust has passed."
   :carry          => "It fits! Take it by the middle, and ease it over to the bag. Slowly…"
   :slipping       => "It's slipping! Ease off."
   :too_wide       => "The bag won't take it. It's too wide."
@@ -57,6 +62,13 @@ pub table words_for(advice: Advice) -> Str {
 pub fn advice_for(bout: Bout) -> Advice {
   // The player is never sent to the bag with a tent that it would refuse.
   claim if result == :carry { bout.bag.accepts(bout.extent) }
+
+  // Nor into a gust that carrying can't stand. And only a gust keeps a tent that fits waiting.
+  claim if result == :carry { not is_risky_to_carry(bout) }
+  claim if result == :keep_still {
+    bout.bag.accepts(bout.extent) and bout.gust() is not none and is_risky_to_carry(bout)
+  }
+
   claim if result == :fine_tune {
     bout.extent.width - bout.bag.width <= 15 and bout.extent.thickness - bout.bag.thickness <= 15
   }
@@ -70,7 +82,8 @@ pub fn advice_for(bout: Bout) -> Advice {
   match bout.tent.clamps.on_wire.values() {
     [] => :first_clamp
     [_] => :second_clamp
-    [a, b, ..] => if bout.bag.accepts(bout.extent) { :carry } else { folding_advice(bout, a, b) }
+    [a, b, ..] if not bout.bag.accepts(bout.extent) => folding_advice(bout, a, b)
+    else => if is_risky_to_carry(bout) { :keep_still } else { :carry }
   }
 }
 
@@ -102,7 +115,12 @@ fn folding_advice(bout: Bout, a: Clamp, b: Clamp) -> Advice {
   if [a, b].any(clamp => clamp.goal.roll.abs().to_degrees() > 4.0) { return :rolled }
   if between.y.abs() > 0.08 { return :not_level }
   if is_too_far { return :bring_closer }
-  if bout.gust() is some(gust) and gust.is_blowing() { return :blown_open }
+
+  // A gust flaps coils in and out of fitting, and the word to keep still mustn't come and go too.
+  if bout.gust() is some(gust) and gust.is_blowing() {
+    return if is_risky_to_carry(bout) { :blown_at_risk } else { :blown_open }
+  }
+
   if bout.tent.clamps.on_wire.size > 2 { return :extra_clamps }
   if (a.spot - b.spot).abs() != segment_count / 2 { return :not_opposite }
   if across(between, a.outward).length() > 0.1 { :out_of_line } else { :unsettled }

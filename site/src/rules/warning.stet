@@ -7,6 +7,9 @@ import ./wind { Defense, Stance }
 // The tent is at risk if a gust would leave it with less grip than this.
 const safe_grip = 0.2
 
+// The coach reckons on a player carrying the tent at this many meters a second.
+const carrying_speed = 1.0
+
 // A defense that's lacking by less than this counts as in use.
 const slight_lack = 0.1
 
@@ -35,11 +38,21 @@ pub fn warning_for(bout: Bout) -> Warning? {
 fn defense_for(tent: Tent, gust: Gust) -> Defense? {
   claim if result == :four_clamps { tent.clamps.on_wire.size != 4 }
 
-  if not tent.is_wound_up() { return none }
-
-  // A tent that's on its way down is as good as lowered.
-  stance = Stance { ..tent.stance(), height: tent.height() }
-  loss = wind.wear_rate(gust.weather, tent.tightness(), stance) * gust.force_to_come()
-  if tent.clamps.grip() - loss >= safe_grip { return none }
+  stance = aimed_stance(tent)
+  if not is_at_risk(tent, gust, stance) { return none }
   Defense.all.first_where(defense => stance.lack_of(defense) > slight_lack)
+}
+
+pub fn is_risky_to_carry(bout: Bout) -> Bool {
+  gust = bout.gust() else return false
+  is_at_risk(bout.tent, gust, Stance { ..aimed_stance(bout.tent), speed: carrying_speed })
+}
+
+// A tent that's on its way down is as good as lowered.
+fn aimed_stance(tent: Tent) -> Stance { Stance { ..tent.stance(), height: tent.height() } }
+
+fn is_at_risk(tent: Tent, gust: Gust, stance: Stance) -> Bool {
+  if not tent.is_wound_up() { return false }
+  loss = wind.wear_rate(gust.weather, tent.tightness(), stance) * gust.force_to_come()
+  tent.clamps.grip() - loss < safe_grip
 }

@@ -1,4 +1,4 @@
-import ./advice { advice_for }
+import ./advice { advice_for, words_for }
 import ./clamps { Color }
 import ./vector { vector, zero }
 import ./weather { Weather }
@@ -64,4 +64,50 @@ test "after a burst the coach says whether a gust was blowing, until a clamp goe
   expect advice_for(bout) == if is_in_gust { :burst_in_gust } else { :burst }
   bout.play(:clamp(24))
   expect advice_for(bout) == :second_clamp and bout.tent.burst_count == 1
+}
+
+// The coils at 8.8 s, just before a gust.
+fn coils_held(weather: Weather, clamp_count: Int, height: F64) -> Bout {
+  var bout = coils_in(weather)
+  for _ in 2..clamp_count { bout.play(:clamp(bout.tent.suggested_spot())) }
+  bout.play(:hoist(height - 0.6))
+  run_until(edit bout, 8.8)
+  bout
+}
+
+// They're carried past the bag, and not to it.
+fn survives_carrying(take bout: Bout) -> Bool {
+  clamp_count = bout.tent.clamps.on_wire.size
+  run_until(edit bout, 11.5, velocity: vector(0.0, 0.0, 1.0))
+  bout.tent.clamps.on_wire.size == clamp_count
+}
+
+test "before a gust, the coach holds back just those coils that carrying would burst" {
+  set_time_limit(5m)
+  bout = coils_held(each(Weather.breezy, Weather.gale), each(2, 4), each(0.25, 0.6))
+  expect advice_for(bout) == if survives_carrying(bout) { :carry } else { :keep_still }
+}
+
+test "a player who waits, and sets off the moment that the coach says so, keeps the coils" {
+  set_time_limit(5m)
+  (weather, clamp_count, height) =
+    each((Weather.breezy, 2, 0.6), (Weather.gale, 2, 0.25), (Weather.gale, 4, 0.6))
+  var bout = coils_held(weather, clamp_count, height)
+  while advice_for(bout) != :carry {
+    if bout.seconds() < 10.4 {
+      expect words_for(advice_for(bout)).contains("still until the gust has passed")
+    }
+
+    expect bout.seconds() < 11.0 and bout.advance(24) == []
+  }
+
+  expect bout.seconds() > 10.4 and survives_carrying(bout)
+}
+
+test "a tent that doesn't fit gets its folding advice, however risky it would be to carry" {
+  set_time_limit(2m)
+  var bout = coils_in(:gale, degrees: 300.0)
+  expect is_risky_to_carry(bout) and advice_for(bout) == :keep_twisting
+  bout.swap_bag(:hamper)
+  expect advice_for(bout) == :keep_still
 }

@@ -34,7 +34,7 @@ pub view Help() {
           </p>
           <h3>"Swapping the bag"</h3>
           <p>
-            "Choose another bag at any time before it's packed, and you keep your fold. "
+            "Until the tent is packed, you can choose another bag and keep your fold. "
             "If you swap once the clock has started, the bout sets no best time."
           </p>
           <h3>"In the wind"</h3>

@@ -38,3 +38,16 @@ test "in the wind, the lesson uses and names each defense, and packs every bag" 
     expect captions.any(caption => caption.contains(defense))
   }
 }
+
+test "the lesson packs the tent though its bag is swapped twice a second" {
+  set_time_limit(5m)
+  var bout = Bout(:hamper, weather: each(Weather.calm, Weather.gale)), lesson = Lesson(), frame = 0
+  while not bout.is_packed {
+    bout.swap_bag(Bag.all[frame / 30 % 3])
+    if lesson.next_move(bout, 1.0 / 60.0) is some(move) { bout.play(move) }
+    expect bout.advance(24) == [] and bout.seconds() < 30.0
+    frame += 1
+  }
+
+  expect lesson.part == :carry
+}

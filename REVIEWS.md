@@ -71,3 +71,86 @@ coils" are two opposite clamps, 66 cm apart and 60 cm high, with 360° of twist 
   off the canvas, clamps added in quick succession, and a Gale lesson at seven screen sizes.
 
 No real phone or second browser was tried, and the sound wasn't listened to.
+
+## 2027-01-08, a second look, at 8ef0e64
+
+The code is as it was above, so those four bugs are still open, and these are numbered on from them.
+Each was seen on the built page in Chromium, with the browser's own mouse, touch and key events. The
+setting is 1100 × 760, Calm and the Original bag unless it says otherwise. "The coils" are as above.
+
+### Bugs, worst first
+
+**5. On a phone, scrolling down to the bags can undo the fold.**
+
+- Input: at 390 × 800 with touch and the Hamper, make the coils. The bags are out of sight below the
+  sliders. To reach them, put a finger in the middle of the Twist row, at (195, 610), and swipe
+  straight up by 120 pixels.
+- Right: the panel scrolls and the coils stay, as they do if the swipe starts on the word "Twist".
+  The ticket is there so that a player can choose another bag and keep the fold.
+- Seen: the panel scrolls, and Twist also jumps from 360° to 15°. The coils unwind from 70 × 18 cm to
+  240 × 14. A swipe from (260, 634) rolls the clamp to 285°, and gives 241 × 19. The Height and Tent
+  sliders jump too.
+
+**6. Once a clamp has come off and gone back on, the coach can say the opposite of what's needed.**
+
+- Input: make the coils, and press Add a clamp twice. Release red, wait 1 s, and press Add a clamp,
+  which puts red back. The coils still fit. With red selected, press Left three times.
+- Right: the tent is too wide, so the clamps have to come closer. If red was never released, the same
+  presses get "Nearly! Try clamps about 66 cm apart", and later "Drag one clamp slowly toward the
+  other". README.md says that the coach says what's off.
+- Seen: 77 × 22 cm, and "The coils need some room. Ease the clamps a little apart." Doing so, three
+  presses at a time, gives widths of 85, 94 and 103 cm, and the same words each time. Pressing Right
+  twelve times, against the advice, makes it fit again.
+
+**7. With four clamps on before the fold, following the coach goes round in a circle.**
+
+- Input: clamp both white rings, wait 3 s, and press Add a clamp twice. The help recommends four
+  clamps in the wind, and doesn't say to fold first. Then do as the coach says: drag blue to 66 cm
+  from red, and twist it to 360°.
+- Right: the coach says to release the extra clamps, as it does for some other folds. Releasing violet
+  and white before the twist gives 70 × 18 cm.
+- Seen: it says "Twist a clamp… A full turn makes coils." Blue slips off before the turn is done, even
+  at 30° a second, and the hoop is open at 184 × 5 cm. The coach goes back to "Drag one clamp slowly
+  toward the other." Putting blue back, dragging and twisting ended the same way three more times.
+  The extra clamps were never mentioned.
+
+**8. "Keep still" flickers to "Twist a clamp" as a gust flaps coils that fit.**
+
+- Input: Gale, Holdall. Bring two opposite clamps to 66 cm apart. At 5 s set Twist to 330°, and at
+  7.6 s set the Tent slider to 25 cm. That's stacked coils of 70 × 42 cm, which fit. Touch nothing,
+  and watch the gust from 15 to 17 s.
+- Right: the coach says to keep still for as long as carrying is a risk. README.md says that it "goes
+  on saying so in the moments when the gust flaps the coils too large to fit", and at 350° in the
+  Original bag it does.
+- Seen: between 15.4 and 16.4 s, it changes three times from "It fits, but keep still…" to "Twist a
+  clamp, with the slider or the wheel" and back, as the thickness flaps up to 49 cm. It flickers at
+  335° too.
+
+### For the owner to decide
+
+- **On a phone, "Take it by the middle" leaves little room for a finger.** At 390 × 800, a drag that
+  starts 8 pixels from the coils' middle packs them. One that starts 12 pixels toward blue takes that
+  clamp alone, and bursts them.
+- **At 375 × 553, the close-up hides the coils' middle and the blue clamp.** Presses go through it,
+  but the player can't see what they're pressing.
+- **After a click on the Twist slider, Shift with an arrow twists, and doesn't carry.** The help says
+  that it carries. Holding Shift and Right for a second took the coils to 450° and 91 × 62 cm.
+- **The least touch of the wheel over the scene ends Show me.** A scroll of 2 pixels stopped it with
+  no word, and a bout that's finished from there earns nothing.
+- **The scene has no width at 320 × 180,** which is a 1280 × 720 window zoomed to 400%.
+
+### Also tried, with no bug found
+
+- Through the rules alone: twisting at eleven gaps from 5 to 180 cm, and nine mixes of roll. Undoing
+  what the coach pointed out, and rewinding when it asked, always ended in coils that fit.
+- Folding again at five delays after unzipping each bag. One of the 15 missed, by 1 cm. It was caught
+  the moment that it opened, and got bug 2's words.
+- Clamps 4 to 16 segments from opposite, a clamp added during a hoist or a pull, and the wheel with
+  Shift and with Ctrl, which the tests can't send.
+- Folding and packing by finger at seven screen sizes, dark mode, and a lesson that ends behind the
+  help.
+- 32 lessons broken into with 30 random actions each, including turning the screen during a drag.
+  Nothing panicked or was saved, and no "It fits" or "Zipped!" came with a reading over its limit.
+
+Touch was Chromium's emulation, and the sliders in the steps above were set by script unless a click
+or a swipe is named. No real phone or second browser was tried, and the sound wasn't listened to.

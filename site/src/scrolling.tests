@@ -41,3 +41,60 @@ test "a swipe up from the middle of a slider scrolls the panel, and leaves the c
     scroll_back(tab)
   }
 }
+
+// Any move would end the lesson, so this notices even one that's undone before the finger lifts.
+test "no swipe that scrolls the panel makes a move, whichever control it starts on" {
+  set_time_limit(5m)
+  tab = open_page()
+  turn_to_phone(tab)
+  tab.click("Show me")
+  wait(1500ms)
+  (share, across, down) = each((0.1, 0.0, -60.0), (0.5, 50.0, -60.0), (0.9, -30.0, 60.0))
+  controls = css("aside section :is(input, button)")
+  for index in 0..tab.count(controls) {
+    // This brings the control into view, with room to scroll either way.
+    tab.scroll_by(css("aside"), 0.0, tab.bounding_boxes(controls)[index].y - 490.0)
+    (box, panel) = (tab.bounding_boxes(controls)[index], tab.bounding_box(css("aside")))
+    (x, y) = (box.x + share * box.width - panel.x, box.y + box.height / 2.0 - panel.y)
+    top = panel_top(tab)
+    tab.finger_down(css("aside"), x, y)
+    tab.finger_move(css("aside"), x + across, y + down)
+    tab.finger_up()
+    expect panel_top(tab) != top
+    expect tab.texts(css(".coach p")) == ["…and then the other."]
+    expect settings(tab) == ["60 cm", "0°", "0°", "60 cm", "60", "0", "0", "60"]
+  }
+}
+
+test "a finger sets any slider by a drag sideways or a tap, and so does a key after a swipe" {
+  set_time_limit(5m)
+  tab = open_page()
+  turn_to_phone(tab)
+  for _ in 0..2 { tab.click("Add a clamp") }
+  for (label, least, most, above_least) in [
+    ("Tent height", "25", "150", "26"),
+    ("Twist", "-450", "450", "-445"),
+    ("Roll", "-450", "450", "-445"),
+    ("Height", "2", "150", "3"),
+  ] {
+    box = tab.bounding_box(label)
+    (x, y) = (box.width / 2.0, box.height / 2.0)
+    tab.finger_down(label, x, y)
+    tab.finger_move(label, box.width, y - 20.0)
+    expect tab.value(label) == most
+    tab.finger_up()
+
+    tab.finger_down(label, 1.0, y)
+    tab.finger_up()
+    expect tab.value(label) == least
+
+    tab.finger_down(label, x, y)
+    tab.finger_move(label, x, y - 60.0)
+    tab.finger_up()
+    scroll_back(tab)
+    tab.press_in(label, "right")
+    expect tab.value(label) == above_least
+  }
+
+  expect tab.texts(css(".slider b")) == ["-445°", "-445°", "3 cm"]
+}

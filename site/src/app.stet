@@ -9,6 +9,7 @@ import ./help { Help }
 import ./keyboard
 import ./picture/bag_art { packing_end }
 import ./session
+import ./slider
 import ./stage { Stage }
 import ./trophies { ShapePanel }
 import ./windsock { Windsock }
@@ -26,7 +27,7 @@ view Page() {
       if not session.bout.is_packed { <Coach/> }
       if session.seconds_packed >= packing_end { <Victory/> }
     </section>
-    <aside>
+    <aside on.scroll={slider.glide()}>
       <BagPanel/>
       <ClampPanel/>
       <ShapePanel/>

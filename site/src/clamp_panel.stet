@@ -9,6 +9,7 @@ import ./rules/tent { highest_reach, most_turn }
 import ./rules/vector { vector }
 import ./rules/wind { sheltered_height }
 import ./session
+import ./slider { Slider }
 
 pub view ClampPanel() {
   <section class="clamps" tabindex="-1" on.mount={await reveal_when_needed(element)}>
@@ -29,7 +30,7 @@ pub view ClampPanel() {
     }
     if session.selected is some(selected) {
       // Each clamp gets sliders of its own, so that a drag on one can't carry over to the next.
-      <div key={selected.name} on.keydown={keep_arrows(event)}>
+      <div key={selected.name}>
         <Sliders color={selected}/>
       </div>
     } else if session.clamp_count > 0 {
@@ -53,24 +54,18 @@ fn reveal_when_needed(panel: HTMLElement) {
   }
 }
 
-// An arrow key that works a slider mustn't move the clamp as well.
-fn keep_arrows(event: KeyEvent) {
-  if event.key.starts_with("Arrow") { event.stop_propagation() }
-}
-
 // This is above the chips, so that it stays where it is as they come and go.
 view HoistSlider() {
   height = (session.bout.tent.height() * 100.0).round()
 
-  <label class="hoist" on.keydown={keep_arrows(event)}>
+  <label class="hoist">
     <span>"Tent"</span>
-    <input
-      type="range"
-      aria-label="Tent height"
-      min={sheltered_height * 100.0}
-      max={highest_reach * 100.0}
-      value={height}
-      on.input={session.play(:hoist(value / 100.0 - session.bout.tent.height()))}
+    <Slider
+      label="Tent height"
+      least={sheltered_height * 100.0}
+      most={highest_reach * 100.0}
+      setting={height}
+      on.slide={session.play(:hoist(value / 100.0 - session.bout.tent.height()))}
     />
     <b>"{height.to_int_clamped()} cm"</b>
   </label>
@@ -106,13 +101,12 @@ view Sliders(color: Color) {
 
   <label class="slider">
     <span>"Height"</span>
-    <input
-      type="range"
-      aria-label="Height"
-      min="2"
-      max={highest_reach * 100.0}
-      value={height}
-      on.input={aim(Pose {
+    <Slider
+      label="Height"
+      least={2.0}
+      most={highest_reach * 100.0}
+      setting={height}
+      on.slide={aim(Pose {
         ..goal,
         position: vector(goal.position.x, value / 100.0, goal.position.z),
       })}
@@ -126,14 +120,13 @@ view TurnSlider(label: Str, angle: F64, on.turn: F64) {
 
   <label class="slider">
     <span>{label}</span>
-    <input
-      type="range"
-      aria-label={label}
-      min={-most}
-      max={most}
-      step="5"
-      value={degrees}
-      on.input={on.turn(value.to_radians())}
+    <Slider
+      label={label}
+      least={-most}
+      most={most}
+      step={5.0}
+      setting={degrees}
+      on.slide={on.turn(value.to_radians())}
     />
     <b>"{degrees.to_int_clamped()}°"</b>
   </label>

@@ -11,7 +11,10 @@ fn turn_to_phone(tab: BrowserTab) {
 
 fn panel_top(tab: BrowserTab) -> F64 { tab.bounding_box(css(".clamps")).y }
 
-fn scroll_back(tab: BrowserTab) { tab.scroll_by(css("aside"), 0.0, -1000.0) }
+fn scroll_back(tab: BrowserTab) {
+  tab.scroll_by(css("aside"), 0.0, -1000.0)
+  wait(200ms)
+}
 
 // The sliders' numbers, and where their thumbs are.
 fn settings(tab: BrowserTab) -> List<Text> {
@@ -52,8 +55,9 @@ test "no swipe that scrolls the panel makes a move, whichever control it starts 
   (share, across, down) = each((0.1, 0.0, -60.0), (0.5, 50.0, -60.0), (0.9, -30.0, 60.0))
   controls = css("aside section :is(input, button)")
   for index in 0..tab.count(controls) {
-    // This brings the control into view, with room to scroll either way.
-    tab.scroll_by(css("aside"), 0.0, tab.bounding_boxes(controls)[index].y - 490.0)
+    // This brings the control into view, and leaves room for the swipe to scroll.
+    tab.scroll_by(css("aside"), 0.0, tab.bounding_boxes(controls)[index].y - 500.0)
+    tab.scroll_by(css("aside"), 0.0, down / 6.0)
     (box, panel) = (tab.bounding_boxes(controls)[index], tab.bounding_box(css("aside")))
     (x, y) = (box.x + share * box.width - panel.x, box.y + box.height / 2.0 - panel.y)
     top = panel_top(tab)
@@ -97,4 +101,18 @@ test "a finger sets any slider by a drag sideways or a tap, and so does a key af
   }
 
   expect tab.texts(css(".slider b")) == ["-445°", "-445°", "3 cm"]
+}
+
+test "a tap that stops the panel moving doesn't set the slider that it lands on" {
+  set_time_limit(2m)
+  tab = open_page()
+  turn_to_phone(tab)
+  for _ in 0..2 { tab.click("Add a clamp") }
+  tab.scroll_by(css("aside"), 0.0, 30.0)
+  for (pause, twist) in [(50ms, "0"), (200ms, "-450")] {
+    wait(pause)
+    tab.finger_down("Twist", 1.0, 8.0)
+    tab.finger_up()
+    expect tab.value("Twist") == twist
+  }
 }

@@ -1,4 +1,4 @@
-import test_tabs { css, wait }
+import test_tabs { becomes_true, css, wait }
 
 import ./player { bundle_place, fold, hold_and_move, open_page }
 import ./rules/vector { vector }
@@ -72,4 +72,36 @@ test "in a gale at 25 cm, coils in two clamps wait out a gust, and those in four
   }
 
   expect tab.texts(css(".coach.pleased p")) == [it_fits]
+}
+
+test "a tent that was twisted low is untwisted and raised, as the coach says, and then coils" {
+  set_time_limit(5m)
+  tab = open_page()
+  tab.click("Original bag")
+  fold(tab, "0")
+  tab.type("Tent height", each("25", "40"))
+  wait(1s)
+  tab.type("Twist", "360")
+  wait(3500ms)
+  expect tab.texts(css(".reading b")) == ["148", "15"]
+  for (words, slider, setting) in [
+    ("It's too low to coil. Untwist it, raise the tent to 60 cm, and wind it again.", "Twist", "0"),
+    ("It's too low to coil. Raise the tent to 60 cm before you twist.", "Tent height", "60"),
+  ] {
+    expect tab.texts(css(".coach p")) == [words[..]]
+    tab.type(slider, setting)
+  }
+
+  expect tab.is_visible("Give it a moment to unwind.")
+  expect becomes_true(3s, () => tab.has_text(css(".coach"), "Twist a clamp"))
+  tab.type("Twist", "360")
+  wait(3500ms)
+  expect tab.texts(css(".reading b")) == ["70", "18"] and tab.is_visible(it_fits)
+
+  // Once they're made, the coils can be held low.
+  tab.type("Tent height", "25")
+  for _ in 0..10 {
+    wait(200ms)
+    expect tab.texts(css(".coach p")) == [it_fits]
+  }
 }

@@ -1,0 +1,128 @@
+// A player who gets into trouble, and then does just what the coach says.
+import random
+
+import ./advice { Advice, advice_for }
+import ./bout { Bout }
+import ./clamp { Clamp, Pose }
+import ./clamps { Color }
+import ./vector { Vector, across, up, zero }
+import ./weather { second }
+
+fn wait(edit bout: Bout, seconds: F64) {
+  _ = bout.advance((seconds * F64(second)).to_int_clamped())
+}
+
+// The player leaves the first clamp where it is, and works the second.
+fn held(bout: Bout, index: Int) -> (Color, Clamp) {
+  color = Color.all.filter(it => bout.tent.clamps.on_wire.has(it))[index]
+  (color, copy bout.tent.clamps.on_wire.get(color) else panic("it's on"))
+}
+
+fn reach(bout: Bout) -> Vector {
+  held(bout, 1).1.goal.position - held(bout, 0).1.goal.position
+}
+
+fn twist_of(bout: Bout) -> F64 {
+  (held(bout, 0).1.goal.twist + held(bout, 1).1.goal.twist).to_degrees()
+}
+
+fn nudge(edit bout: Bout, offset: Vector = zero, twist: F64 = 0.0, roll: F64 = 0.0) {
+  (color, clamp) = held(bout, 1)
+  bout.play(:aim(color, Pose {
+    position: clamp.goal.position + offset,
+    twist: clamp.goal.twist + twist.to_radians(),
+    roll: clamp.goal.roll + roll,
+  }))
+}
+
+fn set_gap(edit bout: Bout, gap: F64) {
+  nudge(edit bout, offset: reach(bout).normalize_or_zero() * (gap - reach(bout).length()))
+}
+
+fn set_height(edit bout: Bout, height: F64) { bout.play(:hoist(height - bout.tent.height())) }
+
+// It goes a quarter turn at a time, so the coach has its say all the way round.
+fn twist_toward(edit bout: Bout, degrees: F64) {
+  nudge(edit bout, twist: (degrees - twist_of(bout)).clamp(-90.0, 90.0))
+}
+
+fn obey(edit bout: Bout, advice: Advice) {
+  match advice {
+    :first_clamp | :second_clamp | :burst | :burst_in_gust => {
+      bout.play(:clamp(bout.tent.suggested_spot()))
+    }
+    :bring_closer => set_gap(edit bout, max(0.66, reach(bout).length() - 0.4))
+    :ease_apart => set_gap(edit bout, reach(bout).length() + 0.06)
+    :keep_twisting | :too_much_twist => twist_toward(edit bout, 360.0)
+    :fine_tune => {
+      for cure in [Advice.not_level, :rolled, :keep_twisting] { obey(edit bout, cure) }
+      set_gap(edit bout, 0.66)
+    }
+    :rolled => nudge(edit bout, roll: -held(bout, 1).1.goal.roll)
+    :not_level => nudge(edit bout, offset: up * -reach(bout).y)
+    :out_of_line => {
+      sideways = up.cross(held(bout, 0).1.outward).normalize_or_zero()
+      nudge(edit bout, offset: sideways * -reach(bout).dot(sideways))
+    }
+    :not_opposite => {
+      bout.play(:release(held(bout, 1).0))
+      wait(edit bout, 2.0)
+    }
+    :extra_clamps => while bout.tent.clamps.on_wire.size > 2 {
+      bout.play(:release(held(bout, 2).0))
+    }
+    :unsettled => {
+      wait(edit bout, 1.0)
+      if advice_for(bout) != :unsettled { return }
+      nudge(edit bout, twist: -twist_of(bout))
+      wait(edit bout, 3.0)
+    }
+    :stand_back | :winding | :slipping | :blown_open | :blown_at_risk | :keep_still | :carry => {}
+    :too_wide | :too_thick => panic("the tent is never carried to the bag")
+  }
+}
+
+// Listens twice a second, until the tent is sent to the bag or half a minute is up. Returns what
+// was said, without repeats.
+fn follow(edit bout: Bout) -> List<Advice> {
+  var heard = List<Advice>()
+  for _ in 0..60 {
+    advice = advice_for(bout)
+    if heard.last() != advice { heard.push(advice) }
+    if advice == :carry { break }
+    obey(edit bout, advice)
+    wait(edit bout, 0.5)
+  }
+
+  heard
+}
+
+fn clamped() -> Bout {
+  var bout = Bout(:original)
+  for spot in [24, 0] { bout.play(:clamp(spot)) }
+  wait(edit bout, 1.0)
+  bout
+}
+
+fn squeeze(edit bout: Bout, gap: F64 = 0.66) {
+  set_gap(edit bout, gap)
+  wait(edit bout, 1.5)
+}
+
+fn wind_to(edit bout: Bout, degrees: F64) {
+  turn = degrees - twist_of(bout)
+  nudge(edit bout, twist: turn)
+  wait(edit bout, 0.8 + turn.abs() / 170.0)
+}
+
+test "following the coach coils a tent that was twisted at any height" {
+  set_time_limit(5m)
+  var dice = random.new(each(0..8))
+  var bout = clamped()
+  squeeze(edit bout, gap: 0.55 + 0.3 * dice.float())
+  set_height(edit bout, 0.25 + 0.35 * dice.float())
+  wait(edit bout, 0.7)
+  wind_to(edit bout, 400.0 * dice.float())
+  heard = follow(edit bout)
+  expect heard.has(:carry)
+}

@@ -105,3 +105,9 @@ test "a tent that was twisted low is untwisted and raised, as the coach says, an
     expect tab.texts(css(".coach p")) == [it_fits]
   }
 }
+
+test "the help says to fold before lowering the tent" {
+  tab = open_page()
+  tab.click("How to play")
+  expect tab.has_text(css(".help"), "Fold the tent before lowering it")
+}

@@ -40,7 +40,8 @@ pub view Help() {
           <h3>"In the wind"</h3>
           <p>
             "A gust wears down the grip. Stand still, use four clamps, or hold the tent at 25 cm. "
-            "Three coils need one of those when it's breezy, and two in a gale."
+            "Three coils need one of those when it's breezy, and two in a gale. "
+            "Fold the tent before lowering it, since a low one won't coil."
           </p>
         </div>
         <div>

@@ -6,6 +6,9 @@ import ./vector { across }
 import ./warning { is_risky_to_carry }
 import ./weather { gust_at, second }
 
+// Any lower than this, in meters, the ground may snag the wire as it starts to buckle.
+const coiling_height = 0.5
+
 pub type Advice =
   | stand_back
   | burst
@@ -13,6 +16,9 @@ pub type Advice =
   | first_clamp
   | second_clamp
   | bring_closer
+  | too_low
+  | wound_too_low
+  | unwinding
   | keep_twisting
   | ease_apart
   | fine_tune
@@ -39,6 +45,9 @@ pub table words_for(advice: Advice) -> Str {
   :first_clamp    => "Tap the wire at the white ring to clamp it. Or pull it, and feel it spring."
   :second_clamp   => "Now clamp the far side, at the white ring."
   :bring_closer   => "Drag one clamp slowly toward the other."
+  :too_low        => "It's too low to coil. Raise the tent to 60 cm before you twist."
+  :wound_too_low  => "It's too low to coil. Untwist it, raise the tent to 60 cm, and wind it again."
+  :unwinding      => "Give it a moment to unwind."
   :keep_twisting  => "Twist a clamp, with the slider or the wheel. A full turn makes coils."
   :ease_apart     => "The coils need some room. Ease the clamps a little apart."
   :fine_tune      => "Nearly! Try clamps about 66 cm apart and level, with 360° of twist and no roll."
@@ -73,6 +82,9 @@ pub fn advice_for(bout: Bout) -> Advice {
     bout.extent.width - bout.bag.width <= 15 and bout.extent.thickness - bout.bag.thickness <= 15
   }
 
+  // A tent that fits can be held as low as the wind calls for.
+  claim if result is :too_low | :wound_too_low { not bout.bag.accepts(bout.extent) }
+
   if bout.is_leaping { return :stand_back }
   if bout.tent.last_burst == :in_gust { return :burst_in_gust }
   if bout.tent.last_burst == :in_still_air { return :burst }
@@ -104,7 +116,18 @@ fn folding_advice(bout: Bout, a: Clamp, b: Clamp) -> Advice {
   // The clamps face each other, so twists of the same sign add up.
   twist = (a.goal.twist + b.goal.twist).abs().to_degrees()
   if gap > 0.9 { return :bring_closer }
-  if twist < 350.0 { return :keep_twisting }
+
+  // A tent that has buckled the right way can be wound on at any height, as it may be after a gust.
+  is_grounded = bout.tent.height() < coiling_height and (twist < 150.0 or is_snagged(bout, a, b))
+  if twist < 350.0 {
+    if is_grounded {
+      return if twist < 5.0 { :too_low } else { :wound_too_low }
+    }
+
+    // A tangle comes straight back unless the wire gets to unwind.
+    is_unwinding = (a.pose.twist + b.pose.twist).abs().to_degrees() > twist + 30.0
+    return if is_unwinding { :unwinding } else { :keep_twisting }
+  }
 
   // The recipe is met from 62 to 70 cm, and from 350° to 385°.
   (is_too_far, is_overwound) = (gap > 0.7, twist > 385.0)
@@ -112,6 +135,7 @@ fn folding_advice(bout: Bout, a: Clamp, b: Clamp) -> Advice {
   if (is_too_far or is_overwound) and is_near_miss(bout) { return :fine_tune }
   if is_overwound { return :too_much_twist }
   if [a, b].any(clamp => (clamp.goal.twist - clamp.pose.twist).abs() > 0.1) { return :winding }
+  if is_grounded { return :wound_too_low }
   if [a, b].any(clamp => clamp.goal.roll.abs().to_degrees() > 4.0) { return :rolled }
   if between.y.abs() > 0.08 { return :not_level }
   if is_too_far { return :bring_closer }
@@ -124,6 +148,15 @@ fn folding_advice(bout: Bout, a: Clamp, b: Clamp) -> Advice {
   if bout.tent.clamps.on_wire.size > 2 { return :extra_clamps }
   if (a.spot - b.spot).abs() != segment_count / 2 { return :not_opposite }
   if across(between, a.outward).length() > 0.1 { :out_of_line } else { :unsettled }
+}
+
+// Wire that buckles against the ground leaves a loop half a meter out beyond one of the clamps.
+fn is_snagged(bout: Bout, a: Clamp, b: Clamp) -> Bool {
+  between = b.pose.position - a.pose.position
+  bout.tent.wire.hoop.joints.any(joint => {
+    along = (joint - a.pose.position).dot(between.normalize_or_zero())
+    along < -0.3 or along > between.length() + 0.3
+  })
 }
 
 fn is_near_miss(bout: Bout) -> Bool {

@@ -53,6 +53,8 @@ fn obey(edit bout: Bout, advice: Advice) {
     }
     :bring_closer => set_gap(edit bout, max(0.66, reach(bout).length() - 0.4))
     :ease_apart => set_gap(edit bout, reach(bout).length() + 0.06)
+    :too_low => set_height(edit bout, 0.6)
+    :wound_too_low => twist_toward(edit bout, 0.0)
     :keep_twisting | :too_much_twist => twist_toward(edit bout, 360.0)
     :fine_tune => {
       for cure in [Advice.not_level, :rolled, :keep_twisting] { obey(edit bout, cure) }
@@ -77,7 +79,8 @@ fn obey(edit bout: Bout, advice: Advice) {
       nudge(edit bout, twist: -twist_of(bout))
       wait(edit bout, 3.0)
     }
-    :stand_back | :winding | :slipping | :blown_open | :blown_at_risk | :keep_still | :carry => {}
+    :stand_back | :winding | :unwinding | :slipping => {}
+    :blown_open | :blown_at_risk | :keep_still | :carry => {}
     :too_wide | :too_thick => panic("the tent is never carried to the bag")
   }
 }
@@ -125,4 +128,16 @@ test "following the coach coils a tent that was twisted at any height" {
   wind_to(edit bout, 400.0 * dice.float())
   heard = follow(edit bout)
   expect heard.has(:carry)
+}
+
+test "a tent that's lowered once it's well on its way to coils is only told to twist on" {
+  set_time_limit(5m)
+  var bout = clamped()
+  (gap, degrees) = each((0.66, 170.0), (0.85, 250.0), (0.66, 330.0))
+  squeeze(edit bout, gap: gap)
+  wind_to(edit bout, degrees)
+  set_height(edit bout, 0.25)
+  wait(edit bout, 1.0)
+  heard = follow(edit bout)
+  expect heard.has(:carry) and not heard.has(:wound_too_low)
 }

@@ -1,4 +1,4 @@
-import test_tabs { becomes_true, css, wait }
+import test_tabs { BrowserTab, becomes_true, css, wait }
 
 import ./player { bundle_place, fold, hold_and_move, open_page }
 import ./rules/vector { vector }
@@ -104,6 +104,36 @@ test "a tent that was twisted low is untwisted and raised, as the coach says, an
     wait(200ms)
     expect tab.texts(css(".coach p")) == [it_fits]
   }
+}
+
+const fold_afresh =
+  "This fold is off. If it won't settle, release all the clamps, let it open, and fold afresh."
+
+fn refold(tab: BrowserTab, presses: Int) {
+  for _ in 0..presses { tab.press("left") }
+  wait(1s)
+  tab.type("Twist", "360")
+  wait(3500ms)
+}
+
+test "coils that come out skewed after a burst are folded afresh, as the coach says, and fit" {
+  set_time_limit(5m)
+  tab = open_page()
+  tab.click("Original bag")
+  fold(tab, "360")
+  tab.click("Release blue")
+  wait(5s)
+  tab.click("Add a clamp")
+  refold(tab, 35)
+  wait(2s)
+  expect tab.texts(css(".reading b")) == ["75", "37"]
+  expect tab.texts(css(".coach p")) == [fold_afresh]
+
+  tab.click("Release all")
+  wait(3s)
+  for _ in 0..2 { tab.click("Add a clamp") }
+  refold(tab, 38)
+  expect tab.count(css(".fits")) == 2 and tab.is_visible(it_fits)
 }
 
 test "the help says to fold before lowering the tent" {

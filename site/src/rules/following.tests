@@ -141,3 +141,19 @@ test "a tent that's lowered once it's well on its way to coils is only told to t
   heard = follow(edit bout)
   expect heard.has(:carry) and not heard.has(:wound_too_low)
 }
+
+fn coiled() -> Bout {
+  var bout = clamped()
+  squeeze(edit bout)
+  wind_to(edit bout, 360.0)
+  bout
+}
+
+test "following the coach coils a tent again after a burst, whichever clamp stayed on" {
+  set_time_limit(5m)
+  var bout = coiled()
+  bout.play(:release(each(Color.red, Color.blue)))
+  wait(edit bout, each(0.2, 1.0, 2.0, 5.0))
+  heard = follow(edit bout)
+  expect heard.has(:carry)
+}

@@ -2,7 +2,7 @@
 import ./bout { Bout }
 import ./clamp { Clamp }
 import ./hoop { segment_count }
-import ./vector { across }
+import ./vector { up }
 import ./warning { is_risky_to_carry }
 import ./weather { gust_at, second }
 
@@ -60,7 +60,7 @@ pub table words_for(advice: Advice) -> Str {
   :extra_clamps   => "The extra clamps are holding it out of shape. Release them, and let it settle."
   :not_opposite   => "The clamps aren't opposite. Release one, and clamp the wire at the white ring."
   :out_of_line    => "The clamps are out of line. Move one sideways, until they face each other."
-  :unsettled      => "The wire hasn't settled into coils. If it won't, untwist it and wind it again."
+  :unsettled      => "This fold is off. If it won't settle, release all the clamps, let it open, and fold afresh."
   :keep_still     => "It fits, but keep still until the gust has passed."
   :carry          => "It fits! Take it by the middle, and ease it over to the bag. Slowly…"
   :slipping       => "It's slipping! Ease off."
@@ -147,7 +147,13 @@ fn folding_advice(bout: Bout, a: Clamp, b: Clamp) -> Advice {
 
   if bout.tent.clamps.on_wire.size > 2 { return :extra_clamps }
   if (a.spot - b.spot).abs() != segment_count / 2 { return :not_opposite }
-  if across(between, a.outward).length() > 0.1 { :out_of_line } else { :unsettled }
+
+  // Clamps that took hold of a tilted hoop face up and down, and no move sideways will mend that.
+  is_square = [a, b].all(clamp => clamp.outward.y.abs() < 0.1)
+  if is_square and between.dot(up.cross(a.outward)).abs() > 0.1 { return :out_of_line }
+
+  // There's no telling what's off, but a fresh fold works whatever it is.
+  :unsettled
 }
 
 // Wire that buckles against the ground leaves a loop half a meter out beyond one of the clamps.

@@ -76,7 +76,7 @@ fn obey(edit bout: Bout, advice: Advice) {
     :unsettled => {
       wait(edit bout, 1.0)
       if advice_for(bout) != :unsettled { return }
-      nudge(edit bout, twist: -twist_of(bout))
+      for color in Color.all { bout.play(:release(color)) }
       wait(edit bout, 3.0)
     }
     :stand_back | :winding | :unwinding | :slipping => {}

@@ -1,6 +1,6 @@
 import test_tabs { BrowserTab, becomes_true, css, wait }
 
-import ./player { bundle_place, fold, hold_and_move, open_page }
+import ./player { bundle_place, clamp_both_sides, fold, hold_and_move, open_page }
 import ./rules/vector { vector }
 
 with test_tabs
@@ -134,6 +134,29 @@ test "coils that come out skewed after a burst are folded afresh, as the coach s
   for _ in 0..2 { tab.click("Add a clamp") }
   refold(tab, 38)
   expect tab.count(css(".fits")) == 2 and tab.is_visible(it_fits)
+}
+
+test "extra clamps are to come off before the fold, and can go back on after it" {
+  set_time_limit(5m)
+  tab = open_page()
+  tab.click("Original bag")
+  clamp_both_sides(tab)
+  wait(2300ms)
+  for _ in 0..2 { tab.click("Add a clamp") }
+  for color in ["violet", "white"] {
+    expect tab.texts(css(".coach p"))
+      == ["Release the extra clamps, and fold it with two that are opposite. Add more afterward."]
+    tab.click("Release {color}")
+  }
+
+  expect tab.is_visible("Drag one clamp slowly toward the other.")
+  refold(tab, 38)
+  expect tab.texts(css(".reading b")) == ["70", "18"]
+  for _ in 0..2 {
+    tab.click("Add a clamp")
+    wait(500ms)
+    expect tab.texts(css(".coach p")) == [it_fits]
+  }
 }
 
 test "the help says to fold before lowering the tent" {

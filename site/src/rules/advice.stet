@@ -82,8 +82,11 @@ pub fn advice_for(bout: Bout) -> Advice {
     bout.extent.width - bout.bag.width <= 15 and bout.extent.thickness - bout.bag.thickness <= 15
   }
 
-  // A tent that fits can be held as low as the wind calls for.
-  claim if result is :too_low | :wound_too_low { not bout.bag.accepts(bout.extent) }
+  // More clamps than two stop the wire from buckling, so the player isn't asked to wind it in them.
+  claim if result == :keep_twisting { bout.tent.clamps.on_wire.size == 2 }
+
+  // A tent that fits can be held as low, and in as many clamps, as the wind calls for.
+  claim if result is :too_low | :wound_too_low | :extra_clamps { not bout.bag.accepts(bout.extent) }
 
   if bout.is_leaping { return :stand_back }
   if bout.tent.last_burst == :in_gust { return :burst_in_gust }

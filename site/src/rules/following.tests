@@ -157,3 +157,14 @@ test "following the coach coils a tent again after a burst, whichever clamp stay
   heard = follow(edit bout)
   expect heard.has(:carry)
 }
+
+test "following the coach coils a tent that got extra clamps at any stage of the fold" {
+  set_time_limit(5m)
+  var bout = clamped()
+  (gap, degrees) = each((1.8, 0.0), (0.66, 0.0), (0.66, 200.0))
+  squeeze(edit bout, gap: gap)
+  wind_to(edit bout, degrees)
+  for _ in 0..each(1, 2) { bout.play(:clamp(bout.tent.suggested_spot())) }
+  heard = follow(edit bout)
+  expect heard.has(:carry) and bout.tent.burst_count == 0
+}

@@ -159,8 +159,9 @@ test "extra clamps are to come off before the fold, and can go back on after it"
   }
 }
 
-test "the help says to fold before lowering the tent" {
+test "the help says to fold before lowering the tent or adding clamps" {
   tab = open_page()
   tab.click("How to play")
   expect tab.has_text(css(".help"), "Fold the tent before lowering it")
+  expect tab.has_text(css(".help"), "add the extra clamps after folding")
 }

@@ -41,7 +41,8 @@ pub view Help() {
           <p>
             "A gust wears down the grip. Stand still, use four clamps, or hold the tent at 25 cm. "
             "Three coils need one of those when it's breezy, and two in a gale. "
-            "Fold the tent before lowering it, since a low one won't coil."
+            "Fold the tent before lowering it, and add the extra clamps after folding, "
+            "or it won't coil."
           </p>
         </div>
         <div>

@@ -15,6 +15,7 @@ pub type Advice =
   | burst_in_gust
   | first_clamp
   | second_clamp
+  | two_clamps
   | bring_closer
   | too_low
   | wound_too_low
@@ -44,6 +45,7 @@ pub table words_for(advice: Advice) -> Str {
   :burst_in_gust  => "It burst while a gust was blowing. Clamp it again at the white ring."
   :first_clamp    => "Tap the wire at the white ring to clamp it. Or pull it, and feel it spring."
   :second_clamp   => "Now clamp the far side, at the white ring."
+  :two_clamps     => "Release the extra clamps, and fold it with two that are opposite. Add more afterward."
   :bring_closer   => "Drag one clamp slowly toward the other."
   :too_low        => "It's too low to coil. Raise the tent to 60 cm before you twist."
   :wound_too_low  => "It's too low to coil. Untwist it, raise the tent to 60 cm, and wind it again."
@@ -86,7 +88,9 @@ pub fn advice_for(bout: Bout) -> Advice {
   claim if result == :keep_twisting { bout.tent.clamps.on_wire.size == 2 }
 
   // A tent that fits can be held as low, and in as many clamps, as the wind calls for.
-  claim if result is :too_low | :wound_too_low | :extra_clamps { not bout.bag.accepts(bout.extent) }
+  claim if result is :too_low | :wound_too_low | :two_clamps | :extra_clamps | :unsettled {
+    not bout.bag.accepts(bout.extent)
+  }
 
   if bout.is_leaping { return :stand_back }
   if bout.tent.last_burst == :in_gust { return :burst_in_gust }
@@ -118,6 +122,7 @@ fn folding_advice(bout: Bout, a: Clamp, b: Clamp) -> Advice {
 
   // The clamps face each other, so twists of the same sign add up.
   twist = (a.goal.twist + b.goal.twist).abs().to_degrees()
+  if twist < 350.0 and bout.tent.clamps.on_wire.size > 2 { return :two_clamps }
   if gap > 0.9 { return :bring_closer }
 
   // A tent that has buckled the right way can be wound on at any height, as it may be after a gust.

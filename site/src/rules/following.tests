@@ -70,7 +70,7 @@ fn obey(edit bout: Bout, advice: Advice) {
       bout.play(:release(held(bout, 1).0))
       wait(edit bout, 2.0)
     }
-    :extra_clamps => while bout.tent.clamps.on_wire.size > 2 {
+    :two_clamps | :extra_clamps => while bout.tent.clamps.on_wire.size > 2 {
       bout.play(:release(held(bout, 2).0))
     }
     :unsettled => {

@@ -1,3 +1,4 @@
+import ./bout { Move }
 import ./clamp { Pose }
 import ./clamps { Color }
 import ./vector { vector }
@@ -113,4 +114,18 @@ test "the recipe is given time to work, and extra clamps that stop it are pointe
   for color in [Color.violet, :white] { bout.play(:release(color)) }
   expect advice_for(bout) == :unsettled
   expect bout.advance(3000) == [] and advice_for(bout) == :carry
+}
+
+test "coils that are pulled too wide are to come closer, though red has been off and on again" {
+  set_time_limit(2m)
+  var bout = folded_with(0, recipe)
+  for move in [Move.clamp(12), :clamp(36), :release(:red), :clamp(24)] {
+    bout.play(move)
+    expect bout.advance(1440) == []
+  }
+
+  red = copy bout.tent.clamps.on_wire.get(:red)?.goal else panic("red is on")
+  bout.play(:aim(:red, Pose { ..red, position: red.position - vector(0.09, 0.0, 0.0) }))
+  expect bout.advance(2000) == [] and bout.extent.width > 75
+  expect advice_for(bout) == :fine_tune
 }

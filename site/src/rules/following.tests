@@ -5,7 +5,7 @@ import ./advice { Advice, advice_for }
 import ./bout { Bout }
 import ./clamp { Clamp, Pose }
 import ./clamps { Color }
-import ./vector { Vector, across, up, zero }
+import ./vector { Vector, across, up, vector, zero }
 import ./weather { second }
 
 fn wait(edit bout: Bout, seconds: F64) {
@@ -60,7 +60,9 @@ fn obey(edit bout: Bout, advice: Advice) {
       for cure in [Advice.not_level, :rolled, :keep_twisting] { obey(edit bout, cure) }
       set_gap(edit bout, 0.66)
     }
-    :rolled => nudge(edit bout, roll: -held(bout, 1).1.goal.roll)
+    :rolled => for (color, clamp) in [held(bout, 0), held(bout, 1)] {
+      bout.play(:aim(color, Pose { ..clamp.goal, roll: 0.0 }))
+    }
     :not_level => nudge(edit bout, offset: up * -reach(bout).y)
     :out_of_line => {
       sideways = up.cross(held(bout, 0).1.outward).normalize_or_zero()
@@ -167,4 +169,38 @@ test "following the coach coils a tent that got extra clamps at any stage of the
   for _ in 0..each(1, 2) { bout.play(:clamp(bout.tent.suggested_spot())) }
   heard = follow(edit bout)
   expect heard.has(:carry) and bout.tent.burst_count == 0
+}
+
+// One thing that a player might do to a tent, wisely or not.
+fn meddle(edit bout: Bout, edit dice: random.Rng) {
+  color = Color.all[dice.below(4)]
+  match if bout.tent.is_loose() { dice.below(2) } else { dice.below(9) } {
+    0 => bout.play(:clamp(bout.tent.suggested_spot()))
+    1 => bout.play(:clamp(dice.below(48)))
+    2 | 3 => bout.play(:release(color))
+    4 => set_gap(edit bout, 0.5 + 0.5 * dice.float())
+    5 => set_height(edit bout, 0.25 + 0.7 * dice.float())
+    6 => nudge(edit bout, offset: vector(0.0, dice.float() - 0.5, dice.float() - 0.5) * 0.5)
+    7 => nudge(edit bout, roll: 2.0 * dice.float() - 1.0)
+    else => wind_to(edit bout, 450.0 * dice.float())
+  }
+
+  wait(edit bout, 1.0)
+}
+
+fn meddled_with(seed: Int) -> Bout {
+  var dice = random.new(seed), bout = if seed % 3 == 0 { clamped() } else { coiled() }
+  if seed % 3 == 2 {
+    for spot in [12, 36] { bout.play(:clamp(spot)) }
+  }
+
+  for _ in 0..4 { meddle(edit bout, edit dice) }
+  bout
+}
+
+test "following the coach coils a tent that has been meddled with at random" {
+  set_time_limit(10m)
+  var bout = meddled_with(each(30..42))
+  heard = follow(edit bout)
+  expect heard.has(:carry)
 }

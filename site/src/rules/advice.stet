@@ -1,6 +1,7 @@
 // What a patient friend would suggest next.
 import ./bout { Bout }
 import ./clamp { Clamp }
+import ./clamps { Color }
 import ./hoop { segment_count }
 import ./vector { up }
 import ./warning { is_risky_to_carry }
@@ -98,7 +99,9 @@ pub fn advice_for(bout: Bout) -> Advice {
   if is_slipping(bout) { return :slipping }
   if bout.is_at_bag() and bout.extent.width > bout.bag.width { return :too_wide }
   if bout.is_at_bag() and bout.extent.thickness > bout.bag.thickness { return :too_thick }
-  match bout.tent.clamps.on_wire.values() {
+
+  // The first two colors make the fold, in whatever order the clamps have come and gone.
+  match Color.all.filter_map(color => bout.tent.clamps.on_wire.get(color)) {
     [] => :first_clamp
     [_] => :second_clamp
     [a, b, ..] if not bout.bag.accepts(bout.extent) => folding_advice(bout, a, b)
@@ -122,7 +125,9 @@ fn folding_advice(bout: Bout, a: Clamp, b: Clamp) -> Advice {
 
   // The clamps face each other, so twists of the same sign add up.
   twist = (a.goal.twist + b.goal.twist).abs().to_degrees()
-  if twist < 350.0 and bout.tent.clamps.on_wire.size > 2 { return :two_clamps }
+  has_extras = bout.tent.clamps.on_wire.size > 2
+  is_opposite = (a.spot - b.spot).abs() == segment_count / 2
+  if has_extras and (twist < 350.0 or not is_opposite) { return :two_clamps }
   if gap > 0.9 { return :bring_closer }
 
   // A tent that has buckled the right way can be wound on at any height, as it may be after a gust.
@@ -153,8 +158,8 @@ fn folding_advice(bout: Bout, a: Clamp, b: Clamp) -> Advice {
     return if is_risky_to_carry(bout) { :blown_at_risk } else { :blown_open }
   }
 
-  if bout.tent.clamps.on_wire.size > 2 { return :extra_clamps }
-  if (a.spot - b.spot).abs() != segment_count / 2 { return :not_opposite }
+  if has_extras { return :extra_clamps }
+  if not is_opposite { return :not_opposite }
 
   // Clamps that took hold of a tilted hoop face up and down, and no move sideways will mend that.
   is_square = [a, b].all(clamp => clamp.outward.y.abs() < 0.1)

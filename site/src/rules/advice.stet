@@ -130,8 +130,11 @@ fn folding_advice(bout: Bout, a: Clamp, b: Clamp) -> Advice {
   if has_extras and (twist < 350.0 or not is_opposite) { return :two_clamps }
   if gap > 0.9 { return :bring_closer }
 
-  // A tent that has buckled the right way can be wound on at any height, as it may be after a gust.
-  is_grounded = bout.tent.height() < coiling_height and (twist < 150.0 or is_snagged(bout, a, b))
+  // Height isn't to blame unless the clamps are opposite. Nor once the wire has buckled the right
+  // way, so a tent that was lowered for a gust can be wound on.
+  is_grounded = is_opposite
+    and bout.tent.height() < coiling_height
+    and (twist < 150.0 or is_snagged(bout, a, b))
   if twist < 350.0 {
     if is_grounded {
       return if twist < 5.0 { :too_low } else { :wound_too_low }

@@ -204,3 +204,10 @@ test "following the coach coils a tent that has been meddled with at random" {
   heard = follow(edit bout)
   expect heard.has(:carry)
 }
+
+test "a low tent whose clamps aren't opposite isn't wound and unwound for ever" {
+  set_time_limit(5m)
+  var bout = meddled_with(each(128, 317))
+  heard = follow(edit bout)
+  expect heard.has(:not_opposite) and heard.has(:carry)
+}

@@ -111,3 +111,14 @@ test "a tent that doesn't fit gets its folding advice, however risky it would be
   bout.swap_bag(:hamper)
   expect advice_for(bout) == :keep_still
 }
+
+test "coils of less than a full turn are to keep still all through the gust that flaps them" {
+  set_time_limit(5m)
+  var bout = coils_in(:gale, degrees: 330.0)
+  bout.swap_bag(:holdall)
+  bout.play(:hoist(-0.35))
+  for frame in 0..90 {
+    run_until(edit bout, 8.8 + F64(frame) / 60.0)
+    expect words_for(advice_for(bout)).contains("still until the gust has passed")
+  }
+}

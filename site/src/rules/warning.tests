@@ -1,4 +1,4 @@
-import ./advice { advice_for, words_for }
+import ./advice { Advice, advice_for, words_for }
 import ./clamps { Color }
 import ./vector { vector, zero }
 import ./weather { Weather }
@@ -120,5 +120,19 @@ test "coils of less than a full turn are to keep still all through the gust that
   for frame in 0..90 {
     run_until(edit bout, 8.8 + F64(frame) / 60.0)
     expect words_for(advice_for(bout)).contains("still until the gust has passed")
+  }
+}
+
+test "no coils that fit before a gust are told to change their fold during it" {
+  set_time_limit(5m)
+  var bout = coils_in(:gale, degrees: each(330.0, 345.0, 390.0))
+  bout.swap_bag(:holdall)
+  for _ in 2..each(2, 4) { bout.play(:clamp(bout.tent.suggested_spot())) }
+  bout.play(:hoist(-0.35))
+  run_until(edit bout, 9.0)
+  expect bout.bag.accepts(bout.extent)
+  while bout.seconds() < 11.0 {
+    expect bout.advance(24) == []
+    expect [Advice.carry, :keep_still, :blown_open, :blown_at_risk].has(advice_for(bout))
   }
 }

@@ -3,6 +3,7 @@ import ./bout { Bout }
 import ./clamp { Clamp }
 import ./clamps { Color }
 import ./hoop { segment_count }
+import ./shape { shape_of }
 import ./vector { up }
 import ./warning { is_risky_to_carry }
 import ./weather { gust_at, second }
@@ -120,6 +121,13 @@ fn is_slipping(bout: Bout) -> Bool {
 }
 
 fn folding_advice(bout: Bout, a: Clamp, b: Clamp) -> Advice {
+  // A gust flaps coils in and out of fitting, and the word to keep still mustn't come and go too.
+  is_blowing = bout.gust()?.is_blowing() == true
+  is_narrow = bout.extent.width <= bout.bag.width
+  if is_blowing and is_narrow and shape_of(bout.tent.wire, bout.extent) == :coils {
+    return blown(bout)
+  }
+
   between = b.goal.position - a.goal.position
   gap = between.length()
 
@@ -155,12 +163,7 @@ fn folding_advice(bout: Bout, a: Clamp, b: Clamp) -> Advice {
   if [a, b].any(clamp => clamp.goal.roll.abs().to_degrees() > 4.0) { return :rolled }
   if between.y.abs() > 0.08 { return :not_level }
   if is_too_far { return :bring_closer }
-
-  // A gust flaps coils in and out of fitting, and the word to keep still mustn't come and go too.
-  if bout.gust() is some(gust) and gust.is_blowing() {
-    return if is_risky_to_carry(bout) { :blown_at_risk } else { :blown_open }
-  }
-
+  if is_blowing { return blown(bout) }
   if has_extras { return :extra_clamps }
   if not is_opposite { return :not_opposite }
 
@@ -170,6 +173,10 @@ fn folding_advice(bout: Bout, a: Clamp, b: Clamp) -> Advice {
 
   // There's no telling what's off, but a fresh fold works whatever it is.
   :unsettled
+}
+
+fn blown(bout: Bout) -> Advice {
+  if is_risky_to_carry(bout) { :blown_at_risk } else { :blown_open }
 }
 
 // Wire that buckles against the ground leaves a loop half a meter out beyond one of the clamps.

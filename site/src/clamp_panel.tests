@@ -139,3 +139,28 @@ test "the sliders stay where they are as clamps come and go" {
   for color in ["red", "blue"] { tab.click("Release {color}") }
   expect tab.bounding_boxes(css("input[type=range]")) == with_four
 }
+
+fn colors_on(tab: BrowserTab) -> List<Text> { tab.texts(css(".clamp-chip [aria-pressed]")) }
+
+// The mouse stays where it is, whatever is under it by the second click.
+fn click_twice(tab: BrowserTab, target: Str) {
+  tab.hover(target)
+  for _ in 0..2 {
+    tab.pointer_down()
+    tab.pointer_up()
+    wait(120ms)
+  }
+}
+
+test "a double click on red's cross leaves the coils in blue and violet" {
+  set_time_limit(5m)
+  tab = open_page()
+  tab.click("Original bag")
+  fold(tab, "360")
+  tab.click("Add a clamp")
+  wait(500ms)
+  click_twice(tab, "Release red")
+  wait(3s)
+  expect colors_on(tab) == ["blue", "violet"] and tab.texts(css(".bursts dd")) == ["0"]
+  expect tab.texts(css(".reading b")) == ["69", "21"]
+}

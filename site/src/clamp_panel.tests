@@ -164,3 +164,32 @@ test "a double click on red's cross leaves the coils in blue and violet" {
   expect colors_on(tab) == ["blue", "violet"] and tab.texts(css(".bursts dd")) == ["0"]
   expect tab.texts(css(".reading b")) == ["69", "21"]
 }
+
+test "clicking twice on any cross releases just its clamp, whichever others are on" {
+  set_time_limit(5m)
+  tab = open_page()
+  (width, height) = each((1100, 760), (390, 800))
+  tab.resize(width, height)
+  for first in 0..4 {
+    tab.click("Start over")
+    for _ in 0..4 { tab.click("Add a clamp") }
+    var left = colors_on(tab)
+    while not left.is_empty() {
+      color = left.remove(first % left.size)
+      click_twice(tab, "Release {color}")
+      expect colors_on(tab) == left
+    }
+  }
+}
+
+test "after a double click on violet's cross, a single click releases white" {
+  set_time_limit(5m)
+  tab = open_page()
+  fold(tab, "360")
+  for _ in 0..2 { tab.click("Add a clamp") }
+  tab.double_click("Release violet")
+  wait(1s)
+  expect colors_on(tab) == ["red", "blue", "white"]
+  tab.click("Release white")
+  expect colors_on(tab) == ["red", "blue"]
+}

@@ -71,8 +71,9 @@ view HoistSlider() {
   </label>
 }
 
+// Each color keeps its own column, so that no other's cross slides under a second click.
 view Chip(color: Color) {
-  <span class="clamp-chip">
+  <span class="clamp-chip" style.grid-column="{Int(color) + 1}">
     <button class="plain" aria-pressed={session.selected == color} on.click={session.select(color)}>
       <i style.background-color={paint_of(color)}></i>
       {color.name}

@@ -145,10 +145,10 @@ fn colors_on(tab: BrowserTab) -> List<Text> { tab.texts(css(".clamp-chip [aria-p
 // The mouse stays where it is, whatever is under it by the second click.
 fn click_twice(tab: BrowserTab, target: Str) {
   tab.hover(target)
-  for _ in 0..2 {
+  for pause in [0ms, 120ms] {
+    wait(pause)
     tab.pointer_down()
     tab.pointer_up()
-    wait(120ms)
   }
 }
 
@@ -158,11 +158,11 @@ test "a double click on red's cross leaves the coils in blue and violet" {
   tab.click("Original bag")
   fold(tab, "360")
   tab.click("Add a clamp")
-  wait(500ms)
+  wait(2s)
   click_twice(tab, "Release red")
+  expect tab.texts(css(".reading b")) == ["69", "21"]
   wait(3s)
   expect colors_on(tab) == ["blue", "violet"] and tab.texts(css(".bursts dd")) == ["0"]
-  expect tab.texts(css(".reading b")) == ["69", "21"]
 }
 
 test "clicking twice on any cross releases just its clamp, whichever others are on" {

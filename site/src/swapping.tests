@@ -8,13 +8,14 @@ import ./windsock { warning }
 with test_tabs
 
 const no_best_time = "The bag was swapped, so this sets no best time."
-const no_records: List<Text> = ["Not packed", "Not packed", "Not packed"]
+const no_records: List<Text> = ["No best time", "No best time", "No best time"]
 
 fn clock_of(tab: BrowserTab) -> Text { tab.texts(css(".tally dd"))[0] }
 
 test "coils are kept through a swap and packed in the new bag, but set no best time" {
   set_time_limit(5m)
   tab = open_page()
+  expect tab.texts(css(".best")) == no_records
   fold(tab, "360")
   expect clock_of(tab) == "4.7 s"
   tab.click("Original bag")
@@ -27,6 +28,11 @@ test "coils are kept through a swap and packed in the new bag, but set no best t
   expect tab.texts(css(".victory b")) == ["Original bag · Calm"] and tab.is_visible(no_best_time)
   expect tab.texts(css(".best")) == no_records
   expect tab.texts(css(".made b")).has("Stacked coils")
+
+  tab.click("Hamper")
+  fold(tab, "360")
+  ease_to_bag(tab)
+  expect tab.texts(css(".best")) == ["Best {clock_of(tab)}", "No best time", "No best time"]
 }
 
 test "the gauges and the coach go by whichever bag is chosen" {
@@ -108,7 +114,7 @@ test "a bag that's chosen before the first clamp gets its time, and a later one 
   tab.click("Holdall")
   fold(tab, "360")
   ease_to_bag(tab)
-  records = ["Not packed", "Best {clock_of(tab)}", "Not packed"]
+  records = ["No best time", "Best {clock_of(tab)}", "No best time"]
   expect tab.texts(css(".best")) == records and not tab.is_visible(no_best_time)
 
   tab.click("Hamper")

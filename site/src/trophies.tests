@@ -14,7 +14,7 @@ test "a packing time and a shape are still there after a reload" {
   ease_to_bag(tab)
   time = tab.texts(css(".tally dd"))[0]
   tab.reload()
-  expect tab.texts(css(".best")) == ["Not packed", "Best {time}", "Not packed"]
+  expect tab.texts(css(".best")) == ["No best time", "Best {time}", "No best time"]
   expect tab.texts(css(".made b")).has("Stacked coils")
 }
 
@@ -24,7 +24,7 @@ test "the lesson packs the tent, and earns nothing" {
   tab.click("Show me")
   wait(19s)
   expect tab.is_visible("Zipped!") and tab.count(css(".made")) == 0
-  expect tab.texts(css(".best")) == ["Not packed", "Not packed", "Not packed"]
+  expect tab.texts(css(".best")) == ["No best time", "No best time", "No best time"]
   tab.click("Your turn")
   expect tab.attribute("Hamper", "aria-pressed") == "true" and tab.is_visible("Now: Open hoop")
 }
@@ -51,7 +51,7 @@ test "catching the lesson's tent as it's unzipped earns nothing" {
   wait(50ms)
   for _ in 0..2 { tab.press("c") }
   wait(2s)
-  expect tab.texts(css(".best")) == ["Not packed", "Not packed", "Not packed"]
+  expect tab.texts(css(".best")) == ["No best time", "No best time", "No best time"]
   expect tab.count(css(".made")) == 0
 }
 
@@ -60,11 +60,11 @@ test "times from before there was weather are the calm's, and each weather keeps
   tab = open_page()
   tab.store(:local, "scorecard", `{"best_seconds":{"hamper":12.3},"shapes":["saddle"]}`)
   tab.reload()
-  expect tab.texts(css(".best")) == ["Best 12.3 s", "Not packed", "Not packed"]
+  expect tab.texts(css(".best")) == ["Best 12.3 s", "No best time", "No best time"]
   expect tab.texts(css(".made b")) == ["Saddle"]
   for weather in ["Gale", "Breezy"] {
     tab.click(weather)
-    expect tab.texts(css(".best")) == ["Not packed", "Not packed", "Not packed"]
+    expect tab.texts(css(".best")) == ["No best time", "No best time", "No best time"]
   }
 
   pack_between_gusts(tab)
@@ -78,9 +78,9 @@ test "times from before there was weather are the calm's, and each weather keeps
   for (weather, best) in [
     ("Calm", "Best 12.3 s"),
     ("Breezy", "Best {time}"),
-    ("Gale", "Not packed"),
+    ("Gale", "No best time"),
   ] {
     tab.click(weather)
-    expect tab.texts(css(".best")) == [best[..], "Not packed", "Not packed"]
+    expect tab.texts(css(".best")) == [best[..], "No best time", "No best time"]
   }
 }

@@ -22,7 +22,7 @@ pub view BagPanel() {
           if trophies.card.best_for(bag, session.bout.weather) is some(seconds) {
             <small class="best success">"Best {seconds.to_fixed(1)} s"</small>
           } else {
-            <small class="best muted">"Not packed"</small>
+            <small class="best muted">"No best time"</small>
           }
         </button>
       }

@@ -116,3 +116,15 @@ test "a tap that stops the panel moving doesn't set the slider that it lands on"
     expect tab.value("Twist") == twist
   }
 }
+
+test "the wheel over a slider that has the focus scrolls the panel, and sets nothing" {
+  set_time_limit(2m)
+  tab = open_page()
+  turn_to_phone(tab)
+  for _ in 0..2 { tab.click("Add a clamp") }
+  top = panel_top(tab)
+  tab.focus("Twist")
+  tab.scroll_by("Twist", 0.0, 100.0)
+  expect panel_top(tab) < top
+  expect settings(tab) == ["60 cm", "0°", "0°", "60 cm", "60", "0", "0", "60"]
+}

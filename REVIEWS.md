@@ -1,5 +1,8 @@
 # Reviews
 
+Of the bugs below, only bug 4 is still open. The owner has settled that the points for them to
+decide stay as they are.
+
 ## 2027-01-08, at 6611c90
 
 Each bug was seen on the page in Chromium, at 1100 × 760 and in Calm unless it says otherwise. "The

@@ -1,8 +1,9 @@
 import test_tabs { BoundingBox, BrowserTab, css, wait }
 
 import ./player {
-  blue_place, clamp_both_sides, fold, open_page, pixel_of, red_place, shows_blue_clamp,
-  shows_red_clamp,
+  blue_place, bursts_of, clamp_both_sides, clamp_settings, colors_on, colors_selected, fold,
+  green_gauges, open_page, pixel_of, red_place, shows_blue_clamp, shows_red_clamp, size_of,
+  tent_height,
 }
 
 with test_tabs
@@ -14,11 +15,11 @@ test "clamps are added until they run out, and released one at a time or all tog
   for _ in 0..4 { tab.click("Add a clamp") }
   expect tab.is_disabled("Add a clamp")
   tab.click("Release blue")
-  expect tab.texts(css(".clamp-chip [aria-pressed]")) == ["red", "violet", "white"]
+  expect colors_on(tab) == ["red", "violet", "white"]
   tab.click("Release white")
-  expect tab.texts(css(".clamp-chip [aria-pressed=true]")) == ["violet"]
+  expect colors_selected(tab) == ["violet"]
   tab.click("Release all")
-  expect tab.count(css(".clamp-chip")) == 0
+  expect colors_on(tab) == []
 }
 
 test "the sliders work the selected clamp, and no other" {
@@ -28,14 +29,14 @@ test "the sliders work the selected clamp, and no other" {
   tab.type("Roll", "90")
   tab.type("Height", "80")
   wait(1s)
-  expect tab.texts(css(".slider b")) == ["0°", "90°", "80 cm"]
+  expect clamp_settings(tab) == ["0°", "90°", "80 cm"]
 
   // The handle pointed outward, and a quarter roll has stood it up.
   expect shows_blue_clamp(tab, vector(0.9, 0.96, 0.0)) and not shows_blue_clamp(tab, blue_place)
   expect shows_red_clamp(tab, red_place)
   tab.click("red")
   tab.type("Twist", "-45")
-  expect tab.texts(css(".slider b")) == ["-45°", "0°", "60 cm"]
+  expect clamp_settings(tab) == ["-45°", "0°", "60 cm"]
 }
 
 test "the wheel twists the selected clamp, as far as its stop" {
@@ -45,7 +46,7 @@ test "the wheel twists the selected clamp, as far as its stop" {
   tab.scroll_by(css("#scene"), 0.0, 200.0)
   expect tab.value("Twist") == "30"
   tab.scroll_by(css("#scene"), 0.0, 9000.0)
-  expect tab.texts(css(".slider b")) == ["450°", "0°", "60 cm"]
+  expect clamp_settings(tab) == ["450°", "0°", "60 cm"]
 }
 
 // The white one is selected.
@@ -60,7 +61,7 @@ fn slide(tab: BrowserTab, slider: BoundingBox, share: F64) {
 }
 
 fn expect_others_unturned(tab: BrowserTab) {
-  expect tab.texts(css(".clamp-chip [aria-pressed]")) == ["red", "blue", "violet"]
+  expect colors_on(tab) == ["red", "blue", "violet"]
   for color in ["red", "blue", "violet"] {
     tab.click(color)
     expect [tab.value("Twist"), tab.value("Roll")] == ["0", "0"]
@@ -110,7 +111,7 @@ test "a finger on a slider doesn't turn the clamp that another finger takes hold
   tab.finger_up(finger: 2)
   tab.finger_move(slider, box.width * 0.7, box.height / 2.0)
   tab.finger_up()
-  expect tab.texts(css(".clamp-chip [aria-pressed=true]")) == ["red"] and tab.value("Roll") == "0"
+  expect colors_selected(tab) == ["red"] and tab.value("Roll") == "0"
 }
 
 test "the mouse lowers the coils by their slider, and the arrows on it move no one clamp" {
@@ -123,7 +124,7 @@ test "the mouse lowers the coils by their slider, and the arrows on it move no o
   tab.pointer_up()
   for _ in 0..5 { tab.press_in("Tent height", "right") }
   wait(1500ms)
-  expect tab.texts(css(".hoist b")) == ["30 cm"] and tab.count(css(".fits")) == 2
+  expect tent_height(tab) == "30 cm" and green_gauges(tab).size == 2
   expect shows_red_clamp(tab, vector(-0.9, 0.3, 0.0))
   expect shows_blue_clamp(tab, vector(-0.24, 0.3, 0.0))
 }
@@ -139,8 +140,6 @@ test "the sliders stay where they are as clamps come and go" {
   for color in ["red", "blue"] { tab.click("Release {color}") }
   expect tab.bounding_boxes(css("input[type=range]")) == with_four
 }
-
-fn colors_on(tab: BrowserTab) -> List<Text> { tab.texts(css(".clamp-chip [aria-pressed]")) }
 
 // The mouse stays where it is, whatever is under it by the second click.
 fn click_twice(tab: BrowserTab, target: Str) {
@@ -160,9 +159,9 @@ test "a double click on red's cross leaves the coils in blue and violet" {
   tab.click("Add a clamp")
   wait(2s)
   click_twice(tab, "Release red")
-  expect tab.texts(css(".reading b")) == ["69", "21"]
+  expect size_of(tab) == (69, 21)
   wait(3s)
-  expect colors_on(tab) == ["blue", "violet"] and tab.texts(css(".bursts dd")) == ["0"]
+  expect colors_on(tab) == ["blue", "violet"] and bursts_of(tab) == 0
 }
 
 test "clicking twice on any cross releases just its clamp, whichever others are on" {

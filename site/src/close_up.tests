@@ -2,8 +2,8 @@ import test_tabs { BoundingBox, BrowserTab, TestColor, css, wait }
 
 import ./picture/camera { Camera, Orbit }
 import ./player {
-  blue_place, clamp_both_sides, fold, hold_and_move, open_page, pixel_of, point_at, red_place,
-  shows_blue_clamp, shows_red_clamp,
+  blue_place, clamp_both_sides, colors_on, fold, green_gauges, hold_and_move, open_page, pixel_of,
+  point_at, red_place, shows_blue_clamp, shows_red_clamp, tent_height,
 }
 import ./rules/vector { vector }
 
@@ -109,6 +109,6 @@ test "on a phone, all that a gust calls for is in view, and one finger lowers th
   expect tab.bounding_box(hoist) == track
   tab.finger_up()
   wait(4s)
-  expect tab.texts(css(".hoist b")) == ["25 cm"] and tab.count(css(".fits")) == 2
-  expect shows_red_clamp(tab, vector(-0.9, 0.25, 0.0)) and tab.count(css(".clamp-chip")) == 2
+  expect tent_height(tab) == "25 cm" and green_gauges(tab).size == 2
+  expect shows_red_clamp(tab, vector(-0.9, 0.25, 0.0)) and colors_on(tab).size == 2
 }

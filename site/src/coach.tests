@@ -1,19 +1,21 @@
 import test_tabs { BrowserTab, becomes_true, css, wait }
 
-import ./player { bundle_place, clamp_both_sides, fold, hold_and_move, open_page }
+import ./player {
+  bundle_place, bursts_of, clamp_both_sides, clock_of, coach_lines, coach_says, colors_on, fold,
+  green_gauges, grip_of, hold_and_move, it_fits, open_page, size_of,
+}
 import ./rules/vector { vector }
 
 with test_tabs
 
 const keep_still = "It fits, but keep still until the gust has passed."
-pub const it_fits = "It fits! Take it by the middle, and ease it over to the bag. Slowly…"
 
 test "any move takes over from the lesson, and so does starting over" {
   set_time_limit(2m)
   tab = open_page()
   for _ in 0..2 { tab.click("Show me") }
   wait(2s)
-  expect tab.is_visible("…and then the other.") and tab.count(css(".clamp-chip")) == 2
+  expect tab.is_visible("…and then the other.") and colors_on(tab).size == 2
   tab.type("Roll", "10")
   wait(2s)
   expect tab.is_visible("Drag one clamp slowly toward the other.")
@@ -21,7 +23,7 @@ test "any move takes over from the lesson, and so does starting over" {
   tab.click("Show me")
   tab.click("Start over")
   wait(500ms)
-  expect tab.count(css(".clamp-chip")) == 0
+  expect colors_on(tab) == []
 }
 
 test "coils that are carried through a gust burst, after a warning, and the coach says why" {
@@ -30,18 +32,18 @@ test "coils that are carried through a gust burst, after a warning, and the coac
   tab.click("Breezy")
   fold(tab, "360")
   wait(3500ms)
-  expect tab.texts(css(".coach p")) == ["A gust is coming!", keep_still]
+  expect coach_lines(tab) == ["A gust is coming!", keep_still]
 
   // The clock reads 8.2 s. This goes at 1 m/s, toward the near shore and then back.
   shore = bundle_place + vector(0.0, 0.0, 1.4)
   hold_and_move(tab, bundle_place, shore, 14)
-  expect tab.texts(css(".coach p")) == ["A gust is blowing! Stand still."]
-  expect 0 < (tab.attribute(css(".grip"), "aria-valuenow")?.to_int() else 0) < 90
+  expect coach_lines(tab) == ["A gust is blowing! Stand still."]
+  expect 0 < grip_of(tab) < 90
   tab.pointer_up()
   hold_and_move(tab, shore, bundle_place, 14)
   wait(1s)
-  expect tab.texts(css(".bursts dd")) == ["1"]
-  expect tab.texts(css(".coach p"))
+  expect bursts_of(tab) == 1
+  expect coach_lines(tab)
     == ["It burst while a gust was blowing. Clamp it again at the white ring."]
 }
 
@@ -56,8 +58,8 @@ test "in a gale at 25 cm, coils in two clamps wait out a gust, and those in four
   for _ in 2..clamp_count { tab.click("Add a clamp") }
   tab.type("Tent height", "25")
   wait(1300ms)
-  expect tab.texts(css(".tally dd"))[0] == "8.5 s"
-  expect tab.attribute(css(".grip"), "aria-valuenow") == "100"
+  expect clock_of(tab) == "8.5 s"
+  expect grip_of(tab) == 100
 
   // At 9.5 s, the gust has flapped coils in two clamps to more than 25 cm thick.
   blown = "The gust is blowing the coils out of shape. Keep still until the gust has passed."
@@ -66,7 +68,7 @@ test "in a gale at 25 cm, coils in two clamps wait out a gust, and those in four
     ("A gust is blowing!", keep_still, 300ms),
     ("A gust is blowing!", blown, 2s),
   ] {
-    expect tab.texts(css(".coach p")) == [news, if clamp_count == 2 { if_two } else { it_fits }]
+    expect coach_lines(tab) == [news, if clamp_count == 2 { if_two } else { it_fits }]
     expect tab.count(css(".coach.pleased")) == if clamp_count == 2 { 0 } else { 1 }
     wait(pause)
   }
@@ -83,26 +85,26 @@ test "a tent that was twisted low is untwisted and raised, as the coach says, an
   wait(1s)
   tab.type("Twist", "360")
   wait(3500ms)
-  expect tab.texts(css(".reading b")) == ["148", "15"]
+  expect size_of(tab) == (148, 15)
   for (words, slider, setting) in [
     ("It's too low to coil. Untwist it, raise the tent to 60 cm, and wind it again.", "Twist", "0"),
     ("It's too low to coil. Raise the tent to 60 cm before you twist.", "Tent height", "60"),
   ] {
-    expect tab.texts(css(".coach p")) == [words[..]]
+    expect coach_lines(tab) == [words[..]]
     tab.type(slider, setting)
   }
 
   expect tab.is_visible("Give it a moment to unwind.")
-  expect becomes_true(3s, () => tab.has_text(css(".coach"), "Twist a clamp"))
+  expect becomes_true(3s, () => coach_says(tab, "Twist a clamp"))
   tab.type("Twist", "360")
   wait(3500ms)
-  expect tab.texts(css(".reading b")) == ["70", "18"] and tab.is_visible(it_fits)
+  expect size_of(tab) == (70, 18) and tab.is_visible(it_fits)
 
   // Once they're made, the coils can be held low.
   tab.type("Tent height", "25")
   for _ in 0..10 {
     wait(200ms)
-    expect tab.texts(css(".coach p")) == [it_fits]
+    expect coach_lines(tab) == [it_fits]
   }
 }
 
@@ -126,14 +128,14 @@ test "coils that come out skewed after a burst are folded afresh, as the coach s
   tab.click("Add a clamp")
   refold(tab, 35)
   wait(2s)
-  expect tab.texts(css(".reading b")) == ["75", "37"]
-  expect tab.texts(css(".coach p")) == [fold_afresh]
+  expect size_of(tab) == (75, 37)
+  expect coach_lines(tab) == [fold_afresh]
 
   tab.click("Release all")
   wait(3s)
   for _ in 0..2 { tab.click("Add a clamp") }
   refold(tab, 38)
-  expect tab.count(css(".fits")) == 2 and tab.is_visible(it_fits)
+  expect green_gauges(tab).size == 2 and tab.is_visible(it_fits)
 }
 
 test "extra clamps are to come off before the fold, and can go back on after it" {
@@ -144,18 +146,18 @@ test "extra clamps are to come off before the fold, and can go back on after it"
   wait(2300ms)
   for _ in 0..2 { tab.click("Add a clamp") }
   for color in ["violet", "white"] {
-    expect tab.texts(css(".coach p"))
+    expect coach_lines(tab)
       == ["Release the extra clamps, and fold it with two that are opposite. Add more afterward."]
     tab.click("Release {color}")
   }
 
   expect tab.is_visible("Drag one clamp slowly toward the other.")
   refold(tab, 38)
-  expect tab.texts(css(".reading b")) == ["70", "18"]
+  expect size_of(tab) == (70, 18)
   for _ in 0..2 {
     tab.click("Add a clamp")
     wait(500ms)
-    expect tab.texts(css(".coach p")) == [it_fits]
+    expect coach_lines(tab) == [it_fits]
   }
 }
 

@@ -1,6 +1,9 @@
-import test_tabs { css, wait }
+import test_tabs { wait }
 
-import ./player { above_bag, bundle_place, clamp_both_sides, fold, hold_and_move, open_page }
+import ./player {
+  above_bag, bundle_place, bursts_of, clamp_both_sides, clock_of, energy_of, fold, grip_of,
+  hold_and_move, open_page, size_of,
+}
 
 with test_tabs
 
@@ -9,12 +12,12 @@ test "snatching the coils bursts them open" {
   tab = open_page()
   tab.click(each("Hamper", "Original bag"))
   fold(tab, "360")
-  expect tab.attribute(css(".grip"), "aria-valuenow") == "100"
+  expect grip_of(tab) == 100
   hold_and_move(tab, bundle_place, above_bag, 2)
   expect tab.is_visible("It's slipping! Ease off.")
   wait(3s)
-  expect tab.texts(css(".bursts dd")) == ["1"] and not tab.is_visible("Zipped!")
-  expect (tab.texts(css(".reading b"))[0].to_int() else 0) > 170
+  expect bursts_of(tab) == 1 and not tab.is_visible("Zipped!")
+  expect size_of(tab).0 > 170
 }
 
 test "letting go of a slack tent isn't a burst, and letting go of coils is one" {
@@ -23,16 +26,16 @@ test "letting go of a slack tent isn't a burst, and letting go of coils is one" 
   clamp_both_sides(tab)
   tab.click("Release all")
   wait(200ms)
-  expect tab.texts(css(".bursts dd")) == ["0"]
+  expect bursts_of(tab) == 0
 
   tab.click("Start over")
   fold(tab, "360")
 
   // Three coils bend the wire three times as tightly, and so add eight times the open hoop's 7 J.
-  expect tab.texts(css(".tally dd"))[1] is "56 J" | "57 J" | "58 J"
+  expect energy_of(tab) is "56 J" | "57 J" | "58 J"
   tab.click("Release all")
   wait(500ms)
-  expect tab.texts(css(".bursts dd")) == ["1"]
+  expect bursts_of(tab) == 1
   tab.click("Start over")
-  expect tab.texts(css(".tally dd")) == ["0.0 s", "0 J", "0"]
+  expect (clock_of(tab), energy_of(tab), bursts_of(tab)) == ("0.0 s", "0 J", 0)
 }

@@ -1,7 +1,10 @@
 import test_tabs { BrowserTab, css, wait }
 
 import ./picture/camera { Camera, Orbit }
-import ./player { blue_place, open_page, red_paint, shows_blue_clamp, shows_red_clamp }
+import ./player {
+  blue_place, clamp_settings, colors_on, colors_selected, open_page, red_paint, shows_blue_clamp,
+  shows_red_clamp, tent_height,
+}
 import ./rules/hoop { Hoop }
 import ./rules/vector { vector }
 
@@ -45,10 +48,10 @@ test "each key works on the selected clamp, and does nothing if there's none" {
     tab.press(key)
   }
 
-  expect tab.texts(css(".slider b")) == ["-15°", "30°", "63 cm"]
+  expect clamp_settings(tab) == ["-15°", "30°", "63 cm"]
   tab.press("x")
-  expect tab.texts(css(".clamp-chip [aria-pressed]")) == ["blue"]
-  expect tab.texts(css(".slider b")) == ["0°", "0°", "60 cm"]
+  expect colors_on(tab) == ["blue"]
+  expect clamp_settings(tab) == ["0°", "0°", "60 cm"]
 }
 
 test "a slider keeps the arrows to itself, and the help keeps every key" {
@@ -60,7 +63,7 @@ test "a slider keeps the arrows to itself, and the help keeps every key" {
   tab.click("How to play")
   tab.press("x")
   tab.click("Back to the tent")
-  expect tab.count(css(".clamp-chip")) == 2
+  expect colors_on(tab).size == 2
 }
 
 test "a long press on X releases just the selected clamp" {
@@ -68,12 +71,7 @@ test "a long press on X releases just the selected clamp" {
   tab = open_page()
   for _ in 0..4 { tab.press("c") }
   hold(tab, "x", 4)
-  expect tab.texts(css(".clamp-chip [aria-pressed]")) == ["red", "blue", "violet"]
-}
-
-// The clamps that are on, and the one that's selected.
-fn chips(tab: BrowserTab) -> (List<Text>, List<Text>) {
-  (tab.texts(css(".clamp-chip [aria-pressed]")), tab.texts(css(".clamp-chip [aria-pressed=true]")))
+  expect colors_on(tab) == ["red", "blue", "violet"]
 }
 
 fn start_with_clamps(tab: BrowserTab, count: Int) {
@@ -89,7 +87,7 @@ test "any key adds, selects and releases the same clamps, however long it's held
     outcomes = [1, 2].map(presses => {
       start_with_clamps(tab, 2)
       hold(tab, command.keys.replace("plus", "+"), presses)
-      chips(tab)
+      (colors_on(tab), colors_selected(tab))
     })
 
     if outcomes[0] != outcomes[1] { runaways.push(command.keys) }
@@ -108,7 +106,7 @@ test "after the selected clamp slips off, N selects another" {
   wait(4s)
   expect tab.is_visible("That clamp slipped off. Choose another, or add one.")
   tab.press("n")
-  expect chips(tab) == (["red", "blue", "violet"], ["red"])
+  expect colors_on(tab) == ["red", "blue", "violet"] and colors_selected(tab) == ["red"]
 }
 
 test "the keys choose where a clamp goes" {
@@ -154,10 +152,10 @@ test "with Shift, W and S raise and lower the whole tent" {
   set_time_limit(2m)
   tab = open_page()
   for key in ["shift+s", "c", "c", "shift+w", "shift+w"] { tab.press(key) }
-  expect tab.texts(css(".hoist b")) == ["70 cm"]
+  expect tent_height(tab) == "70 cm"
   hold(tab, "shift+s", 12)
   wait(1s)
-  expect tab.texts(css(".hoist b")) == ["25 cm"]
+  expect tent_height(tab) == "25 cm"
   expect shows_red_clamp(tab, vector(-0.9, 0.25, 0.0))
   expect shows_blue_clamp(tab, vector(0.9, 0.25, 0.0))
 }

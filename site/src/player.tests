@@ -1,4 +1,5 @@
-// Helpers for the page tests, which point at things by their places in the world.
+// All the helpers that the page tests share. Some play, pointing at things by their places in the
+// world, and the rest read the page.
 import test_tabs { BrowserTab, TestColor, css, open_tab, wait }
 
 import ./picture/camera { Camera, Orbit, Pixel }
@@ -88,3 +89,68 @@ pub fn pack_between_gusts(tab: BrowserTab) {
   tab.pointer_up()
   wait(2s)
 }
+
+// The one piece of text that a selector finds.
+fn only_text(tab: BrowserTab, selector: Literal) -> Text {
+  [text] = tab.texts(css(selector)) else panic("there should be just one {selector}")
+  text
+}
+
+fn number_in(text: Str) -> Int { text.to_int() else panic("{text} should be a number") }
+
+// The width and the thickness, in centimeters.
+pub fn size_of(tab: BrowserTab) -> (Int, Int) {
+  [width, thickness] = tab.texts(css(".reading b")) else panic("there are two gauges")
+  (number_in(width), number_in(thickness))
+}
+
+// Each reading comes with the bag's limit, as in "183 / 130 cm".
+pub fn gauges(tab: BrowserTab) -> List<Text> { tab.texts(css(".reading")) }
+pub fn green_gauges(tab: BrowserTab) -> List<Text> { tab.texts(css(".fits .reading")) }
+
+pub const it_fits = "It fits! Take it by the middle, and ease it over to the bag. Slowly…"
+
+pub fn coach_lines(tab: BrowserTab) -> List<Text> { tab.texts(css(".coach p")) }
+
+pub fn coach_says(tab: BrowserTab, words: Str) -> Bool {
+  coach_lines(tab).any(line => line.contains(words))
+}
+
+// As a percentage.
+pub fn grip_of(tab: BrowserTab) -> Int {
+  number_in(tab.attribute(css(".grip"), "aria-valuenow") else panic("the meter has a value"))
+}
+
+// These are empty while there's no windsock.
+pub fn windsock_words(tab: BrowserTab) -> Text {
+  tab.texts(css(".windsock :is(b, span)")).join(" ")
+}
+
+pub fn victory_title(tab: BrowserTab) -> Text { only_text(tab, ".victory b") }
+pub fn victory_buttons(tab: BrowserTab) -> List<Text> { tab.texts(css(".victory button")) }
+
+pub fn bag_and_weather(tab: BrowserTab) -> List<Text> {
+  tab.texts(css(":is(.bags, .weathers) [aria-pressed=true] b"))
+}
+
+pub const no_best_times: List<Text> = ["No best time", "No best time", "No best time"]
+
+// These go from the largest bag to the smallest.
+pub fn best_times(tab: BrowserTab) -> List<Text> { tab.texts(css(".best")) }
+
+pub fn colors_on(tab: BrowserTab) -> List<Text> { tab.texts(css(".clamp-chip [aria-pressed]")) }
+
+pub fn colors_selected(tab: BrowserTab) -> List<Text> {
+  tab.texts(css(".clamp-chip [aria-pressed=true]"))
+}
+
+pub fn tent_height(tab: BrowserTab) -> Text { only_text(tab, ".hoist b") }
+
+// The selected clamp's twist, roll and height.
+pub fn clamp_settings(tab: BrowserTab) -> List<Text> { tab.texts(css(".slider b")) }
+
+pub fn shapes_made(tab: BrowserTab) -> List<Text> { tab.texts(css(".made b")) }
+
+pub fn clock_of(tab: BrowserTab) -> Text { tab.texts(css(".tally dd"))[0] }
+pub fn energy_of(tab: BrowserTab) -> Text { tab.texts(css(".tally dd"))[1] }
+pub fn bursts_of(tab: BrowserTab) -> Int { number_in(only_text(tab, ".bursts dd")) }

@@ -2,8 +2,9 @@ import test_tabs { BrowserTab, css, wait }
 
 import ./picture/camera { Camera, Orbit }
 import ./player {
-  blue_place, bundle_place, clamp_both_sides, click_at, color_of, fold, hold_and_move, open_page,
-  pixel_of, red_paint, red_place, shows_blue_clamp, shows_red_clamp,
+  blue_place, bundle_place, clamp_both_sides, clamp_settings, click_at, color_of, colors_on,
+  colors_selected, fold, hold_and_move, open_page, pixel_of, red_paint, red_place, shows_blue_clamp,
+  shows_red_clamp,
 }
 import ./rules/vector { vector }
 
@@ -47,7 +48,7 @@ test "a tap on each of two clamps that are side by side releases neither" {
   set_time_limit(2m)
   tab = with_clamps_side_by_side()
   for place in [red_place, beside_red] { click_at(tab, place) }
-  expect tab.count(css(".clamp-chip")) == 2
+  expect colors_on(tab).size == 2
 }
 
 test "of any quick taps, only two in a row on one clamp release it" {
@@ -56,7 +57,7 @@ test "of any quick taps, only two in a row on one clamp release it" {
   var last_tapped = ""
   for color in [each("red", "blue"), each("red", "blue"), each("red", "blue")] {
     click_at(tab, if color == "red" { red_place } else { beside_red })
-    still_on = tab.texts(css(".clamp-chip [aria-pressed]"))
+    still_on = colors_on(tab)
     if color == last_tapped {
       expect still_on.size == 1 and not still_on.has(color)
       return
@@ -118,7 +119,7 @@ test "a drag with Shift raises a clamp, and a sideways scroll rolls it" {
   hold_and_move(tab, blue_place, vector(0.9, 0.9, 0.0), 3)
   tab.pointer_up()
   tab.scroll_by(css("#scene"), 200.0, 0.0)
-  expect tab.texts(css(".slider b")) == ["0°", "30°", "90 cm"]
+  expect clamp_settings(tab) == ["0°", "30°", "90 cm"]
 }
 
 // A test tab's wheel carries no Shift or Ctrl, even while the key is held. So these two tests make
@@ -165,7 +166,7 @@ test "two fingers zoom by as much as they spread, as far as the limit, and move 
   expect is_zoomed_to(tab, 0.9)
   pinch(tab, 60.0)
   expect is_zoomed_to(tab, 0.75)
-  expect tab.count(css(".clamp-chip")) == 2 and tab.texts(css(".slider b")) == ["0°", "0°", "60 cm"]
+  expect colors_on(tab).size == 2 and clamp_settings(tab) == ["0°", "0°", "60 cm"]
 }
 
 test "a finger can carry coils by their middle, though four clamps crowd round it" {
@@ -181,9 +182,9 @@ test "a finger can carry coils by their middle, though four clamps crowd round i
   tab.finger_move(css("#scene"), to.x, to.y)
   tab.finger_up()
   wait(1s)
-  expect shows_red_clamp(tab, red_place + offset) and tab.count(css(".clamp-chip")) == 4
+  expect shows_red_clamp(tab, red_place + offset) and colors_on(tab).size == 4
 
   // Each clamp can still be taken hold of.
   click_at(tab, red_place + offset)
-  expect tab.texts(css(".clamp-chip [aria-pressed=true]")) == ["red"]
+  expect colors_selected(tab) == ["red"]
 }

@@ -1,6 +1,6 @@
 import test_tabs { BrowserTab, css, wait }
 
-import ./player { fold, open_page }
+import ./player { clamp_settings, coach_lines, fold, grip_of, open_page, size_of, tent_height }
 
 with test_tabs
 
@@ -18,8 +18,8 @@ fn scroll_back(tab: BrowserTab) {
 
 // The sliders' numbers, and where their thumbs are.
 fn settings(tab: BrowserTab) -> List<Text> {
-  tab.texts(css(".hoist b, .slider b"))
-    + ["Tent height", "Twist", "Roll", "Height"].map(label => tab.value(label))
+  thumbs = ["Tent height", "Twist", "Roll", "Height"].map(label => tab.value(label))
+  [tent_height(tab)] + clamp_settings(tab) + thumbs
 }
 
 test "a swipe up from the middle of a slider scrolls the panel, and leaves the coils alone" {
@@ -39,8 +39,8 @@ test "a swipe up from the middle of a slider scrolls the panel, and leaves the c
     wait(if label == "Twist" { 3s } else { 500ms })
     expect panel_top(tab) < top - 90.0
     expect settings(tab) == ["60 cm", "360°", "0°", "60 cm", "60", "360", "0", "60"]
-    expect tab.texts(css(".reading b")) == ["70", "18"]
-    expect tab.attribute(css(".grip"), "aria-valuenow") == "100"
+    expect size_of(tab) == (70, 18)
+    expect grip_of(tab) == 100
     scroll_back(tab)
   }
 }
@@ -65,7 +65,7 @@ test "no swipe that scrolls the panel makes a move, whichever control it starts 
     tab.finger_move(css("aside"), x + across, y + down)
     tab.finger_up()
     expect panel_top(tab) != top
-    expect tab.texts(css(".coach p")) == ["…and then the other."]
+    expect coach_lines(tab) == ["…and then the other."]
     expect settings(tab) == ["60 cm", "0°", "0°", "60 cm", "60", "0", "0", "60"]
   }
 }
@@ -100,7 +100,7 @@ test "a finger sets any slider by a drag sideways or a tap, and so does a key af
     expect tab.value(label) == above_least
   }
 
-  expect tab.texts(css(".slider b")) == ["-445°", "-445°", "3 cm"]
+  expect clamp_settings(tab) == ["-445°", "-445°", "3 cm"]
 }
 
 test "a tap that stops the panel moving doesn't set the slider that it lands on" {

@@ -1,6 +1,6 @@
 import test_tabs { BrowserTab, TestColor, css, wait }
 
-import ./player { color_of, open_page }
+import ./player { clock_of, color_of, open_page }
 import ./rules/vector { vector }
 
 with test_tabs
@@ -21,7 +21,7 @@ test "the clock keeps time at any frame rate" {
   wait(100ms)
   tab.press("c")
   wait(2s)
-  expect tab.texts(css(".tally dd"))[0] == "2.0 s"
+  expect clock_of(tab) == "2.0 s"
 }
 
 fn treetops(tab: BrowserTab) -> List<TestColor> {

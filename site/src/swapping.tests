@@ -1,38 +1,37 @@
-import test_tabs { BrowserTab, css, wait }
+import test_tabs { css, wait }
 
-import ./coach { it_fits }
-import ./player { above_bag, ease_to_bag, fold, hold_and_move, open_page }
+import ./player {
+  above_bag, best_times, clock_of, coach_says, colors_on, colors_selected, ease_to_bag, fold,
+  gauges, green_gauges, hold_and_move, it_fits, no_best_times, open_page, shapes_made,
+  victory_title, windsock_words,
+}
 import ./rules/vector { vector }
-import ./windsock { warning }
 
 with test_tabs
 
-const no_best_time = "The bag was swapped, so this sets no best time."
-const no_records: List<Text> = ["No best time", "No best time", "No best time"]
-
-fn clock_of(tab: BrowserTab) -> Text { tab.texts(css(".tally dd"))[0] }
+const swap_notice = "The bag was swapped, so this sets no best time."
 
 test "coils are kept through a swap and packed in the new bag, but set no best time" {
   set_time_limit(5m)
   tab = open_page()
-  expect tab.texts(css(".best")) == no_records
+  expect best_times(tab) == no_best_times
   fold(tab, "360")
   expect clock_of(tab) == "4.7 s"
   tab.click("Original bag")
   wait(500ms)
-  expect tab.count(css(".clamp-chip")) == 2 and clock_of(tab) == "5.2 s"
-  expect tab.texts(css(".clamp-chip [aria-pressed=true]")) == ["blue"]
-  expect tab.texts(css(".reading")) == ["70 / 75 cm", "18 / 25 cm"] and tab.is_visible(it_fits)
+  expect colors_on(tab).size == 2 and clock_of(tab) == "5.2 s"
+  expect colors_selected(tab) == ["blue"]
+  expect gauges(tab) == ["70 / 75 cm", "18 / 25 cm"] and tab.is_visible(it_fits)
 
   ease_to_bag(tab)
-  expect tab.texts(css(".victory b")) == ["Original bag · Calm"] and tab.is_visible(no_best_time)
-  expect tab.texts(css(".best")) == no_records
-  expect tab.texts(css(".made b")).has("Stacked coils")
+  expect victory_title(tab) == "Original bag · Calm" and tab.is_visible(swap_notice)
+  expect best_times(tab) == no_best_times
+  expect shapes_made(tab).has("Stacked coils")
 
   tab.click("Hamper")
   fold(tab, "360")
   ease_to_bag(tab)
-  expect tab.texts(css(".best")) == ["Best {clock_of(tab)}", "No best time", "No best time"]
+  expect best_times(tab) == ["Best {clock_of(tab)}", "No best time", "No best time"]
 }
 
 test "the gauges and the coach go by whichever bag is chosen" {
@@ -40,18 +39,18 @@ test "the gauges and the coach go by whichever bag is chosen" {
   tab = open_page()
   tab.click("Original bag")
   fold(tab, "360", gap: 0.8)
-  expect tab.has_text(css(".coach"), "Nearly!")
+  expect coach_says(tab, "Nearly!")
   tab.click("Holdall")
-  expect tab.texts(css(".reading")) == ["84 / 95 cm", "18 / 45 cm"] and tab.is_visible(it_fits)
+  expect gauges(tab) == ["84 / 95 cm", "18 / 45 cm"] and tab.is_visible(it_fits)
   tab.click("Original bag")
-  expect tab.has_text(css(".coach"), "Nearly!")
+  expect coach_says(tab, "Nearly!")
 }
 
 test "a fold that fitted the old bag is refused by the new one, until it's swapped back" {
   set_time_limit(5m)
   tab = open_page()
   fold(tab, "360", gap: 1.2)
-  expect tab.texts(css(".fits .reading")) == ["123 / 130 cm", "61 / 75 cm"]
+  expect green_gauges(tab) == ["123 / 130 cm", "61 / 75 cm"]
   tab.click("Original bag")
 
   // This goes at 0.5 m/s.
@@ -62,7 +61,7 @@ test "a fold that fitted the old bag is refused by the new one, until it's swapp
 
   tab.click("Hamper")
   wait(2s)
-  expect tab.texts(css(".victory b")) == ["Hamper · Calm"] and tab.texts(css(".best")) == no_records
+  expect victory_title(tab) == "Hamper · Calm" and best_times(tab) == no_best_times
 }
 
 test "swaps during a warning and a gust leave the timetable and the clamps alone" {
@@ -86,7 +85,7 @@ test "swaps during a warning and a gust leave the timetable and the clamps alone
     wait(time - now)
     now = time
     if button != "" { tab.click(button) }
-    expect warning(tab) == words[..] and tab.count(css(".clamp-chip")) == 2
+    expect windsock_words(tab) == words[..] and colors_on(tab).size == 2
   }
 
   expect tab.attribute("Original bag", "aria-pressed") == "true"
@@ -99,9 +98,9 @@ test "the lesson goes on to a new bag and earns nothing, and its unzipped tent l
   wait(5s)
   tab.click("Original bag")
   wait(14s)
-  expect tab.texts(css(".victory b")) == ["Original bag · Calm"] and tab.is_visible("Your turn")
-  expect tab.texts(css(".best")) == no_records and tab.count(css(".made")) == 0
-  expect not tab.is_visible(no_best_time)
+  expect victory_title(tab) == "Original bag · Calm" and tab.is_visible("Your turn")
+  expect best_times(tab) == no_best_times and shapes_made(tab) == []
+  expect not tab.is_visible(swap_notice)
 
   for button in ["Unzip it", "Holdall"] { tab.click(button) }
   expect tab.is_visible("Stand back!") and tab.is_disabled("Add a clamp")
@@ -115,13 +114,13 @@ test "a bag that's chosen before the first clamp gets its time, and a later one 
   fold(tab, "360")
   ease_to_bag(tab)
   records = ["No best time", "Best {clock_of(tab)}", "No best time"]
-  expect tab.texts(css(".best")) == records and not tab.is_visible(no_best_time)
+  expect best_times(tab) == records and not tab.is_visible(swap_notice)
 
   tab.click("Hamper")
   wait(500ms)
-  expect tab.texts(css(".reading")) == ["183 / 130 cm", "3 / 75 cm"]
-  expect tab.count(css(".clamp-chip")) == 0 and clock_of(tab) == "0.0 s"
-  expect tab.texts(css(".best")) == records
+  expect gauges(tab) == ["183 / 130 cm", "3 / 75 cm"]
+  expect colors_on(tab) == [] and clock_of(tab) == "0.0 s"
+  expect best_times(tab) == records
 }
 
 test "the help explains swapping, and what it costs" {

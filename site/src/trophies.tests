@@ -1,21 +1,24 @@
-import test_tabs { css, wait }
+import test_tabs { wait }
 
-import ./player { ease_to_bag, fold, open_page, pack_between_gusts }
+import ./player {
+  best_times, clock_of, coach_lines, ease_to_bag, fold, no_best_times, open_page,
+  pack_between_gusts, shapes_made,
+}
 
 with test_tabs
 
 test "a packing time and a shape are still there after a reload" {
   set_time_limit(5m)
   tab = open_page()
-  expect tab.is_visible("Now: Open hoop") and tab.count(css(".made")) == 0
+  expect tab.is_visible("Now: Open hoop") and shapes_made(tab) == []
   tab.click("Holdall")
   fold(tab, "360")
   expect tab.is_visible("Now: Stacked coils")
   ease_to_bag(tab)
-  time = tab.texts(css(".tally dd"))[0]
+  time = clock_of(tab)
   tab.reload()
-  expect tab.texts(css(".best")) == ["No best time", "Best {time}", "No best time"]
-  expect tab.texts(css(".made b")).has("Stacked coils")
+  expect best_times(tab) == ["No best time", "Best {time}", "No best time"]
+  expect shapes_made(tab).has("Stacked coils")
 }
 
 test "the lesson packs the tent, and earns nothing" {
@@ -23,8 +26,8 @@ test "the lesson packs the tent, and earns nothing" {
   tab = open_page()
   tab.click("Show me")
   wait(19s)
-  expect tab.is_visible("Zipped!") and tab.count(css(".made")) == 0
-  expect tab.texts(css(".best")) == ["No best time", "No best time", "No best time"]
+  expect tab.is_visible("Zipped!") and shapes_made(tab) == []
+  expect best_times(tab) == no_best_times
   tab.click("Your turn")
   expect tab.attribute("Hamper", "aria-pressed") == "true" and tab.is_visible("Now: Open hoop")
 }
@@ -36,7 +39,7 @@ test "the lesson packs the tent in a gale too, and changes no record" {
   tab.store(:local, "scorecard", records)
   for button in ["Original bag", "Gale", "Show me"] { tab.click(button) }
   wait(10s)
-  expect tab.texts(css(".coach p")) == ["A gust! Stand still until it has blown over."]
+  expect coach_lines(tab) == ["A gust! Stand still until it has blown over."]
   wait(21s)
   expect tab.is_visible("Zipped!") and tab.is_visible("Your turn")
   expect tab.is_visible("Best 99.0 s") and tab.stored(:local, "scorecard") == records
@@ -51,8 +54,8 @@ test "catching the lesson's tent as it's unzipped earns nothing" {
   wait(50ms)
   for _ in 0..2 { tab.press("c") }
   wait(2s)
-  expect tab.texts(css(".best")) == ["No best time", "No best time", "No best time"]
-  expect tab.count(css(".made")) == 0
+  expect best_times(tab) == no_best_times
+  expect shapes_made(tab) == []
 }
 
 test "times from before there was weather are the calm's, and each weather keeps its own" {
@@ -60,27 +63,27 @@ test "times from before there was weather are the calm's, and each weather keeps
   tab = open_page()
   tab.store(:local, "scorecard", `{"best_seconds":{"hamper":12.3},"shapes":["saddle"]}`)
   tab.reload()
-  expect tab.texts(css(".best")) == ["Best 12.3 s", "No best time", "No best time"]
-  expect tab.texts(css(".made b")) == ["Saddle"]
+  expect best_times(tab) == ["Best 12.3 s", "No best time", "No best time"]
+  expect shapes_made(tab) == ["Saddle"]
   for weather in ["Gale", "Breezy"] {
     tab.click(weather)
-    expect tab.texts(css(".best")) == ["No best time", "No best time", "No best time"]
+    expect best_times(tab) == no_best_times
   }
 
   pack_between_gusts(tab)
-  time = tab.texts(css(".tally dd"))[0]
+  time = clock_of(tab)
 
   // The weather that's chosen while the tent lies packed mustn't get its time.
   tab.click("Gale")
   tab.reload()
   expect tab.attribute("Calm", "aria-pressed") == "true"
-  expect tab.texts(css(".made b")).has("Saddle")
+  expect shapes_made(tab).has("Saddle")
   for (weather, best) in [
     ("Calm", "Best 12.3 s"),
     ("Breezy", "Best {time}"),
     ("Gale", "No best time"),
   ] {
     tab.click(weather)
-    expect tab.texts(css(".best")) == [best[..], "No best time", "No best time"]
+    expect best_times(tab) == [best[..], "No best time", "No best time"]
   }
 }

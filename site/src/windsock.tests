@@ -1,10 +1,8 @@
-import test_tabs { BrowserTab, css, wait }
+import test_tabs { css, wait }
 
-import ./player { open_page }
+import ./player { clock_of, open_page, windsock_words }
 
 with test_tabs
-
-pub fn warning(tab: BrowserTab) -> Text { tab.texts(css(".windsock :is(b, span)")).join(" ") }
 
 test "each gust is counted down, with the same times and sides at any frame rate" {
   set_time_limit(10m)
@@ -14,7 +12,7 @@ test "each gust is counted down, with the same times and sides at any frame rate
     tab.click("Start over")
     tab.set_frame_rate(rate)
     wait(if rate == 20 { 4s } else { 100ms })
-    expect warning(tab) == "" and tab.texts(css(".tally dd"))[0] == "0.0 s"
+    expect windsock_words(tab) == "" and clock_of(tab) == "0.0 s"
     tab.press("c")
 
     // The slower page is watched through three gusts, and the faster one until the second.
@@ -36,7 +34,7 @@ test "each gust is counted down, with the same times and sides at any frame rate
       if rate == 165 and time > 8s { break }
       wait(time - now)
       now = time
-      expect warning(tab) == words[..]
+      expect windsock_words(tab) == words[..]
     }
   }
 }
@@ -48,12 +46,12 @@ test "with no sound or motion, the sock and its words still follow the view roun
   for button in ["Sound", "Breezy"] { tab.click(button) }
   tab.press("c")
   wait(2s)
-  expect warning(tab) == "Gust in 1.0 s from the left"
+  expect windsock_words(tab) == "Gust in 1.0 s from the left"
   expect tab.attribute(css(".windsock g"), "transform") == "rotate(0)"
 
   // A quarter of the way round to the left, the wind is at the player's back.
   for _ in 0..26 { tab.press("j") }
-  expect warning(tab) == "Gust in 1.0 s from the front"
+  expect windsock_words(tab) == "Gust in 1.0 s from the front"
   expect tab.attribute(css(".windsock g"), "transform") == "rotate(-89)"
 }
 
@@ -63,7 +61,7 @@ test "the calm has no warnings" {
   tab.press("c")
   for _ in 0..4 {
     wait(1s)
-    expect warning(tab) == ""
+    expect windsock_words(tab) == ""
   }
 }
 
@@ -78,5 +76,5 @@ test "no gust comes while the help hides its warning, though the calm's clock ru
   wait(3s)
   tab.click("Back to the tent")
   wait(500ms)
-  expect tab.texts(css(".tally dd"))[0] == clock[..] and warning(tab) == ""
+  expect clock_of(tab) == clock[..] and windsock_words(tab) == ""
 }

@@ -1,13 +1,12 @@
 import test_tabs { css, wait }
 
-import ./player { clamp_both_sides, open_page }
+import ./player { Screen, clamp_both_sides, open_page, phone, turn_to }
 
 with test_tabs
 
 test "on a phone, the tent and the sliders are in view together" {
   tab = open_page()
-  tab.resize(390, 760)
-  wait(200ms)
+  turn_to(tab, Screen { ..phone, height: 760 })
   clamp_both_sides(tab)
   slider = tab.bounding_box(css("input[aria-label=Height]"))
   expect slider.y + slider.height < 760.0 and not slider.overlaps(tab.bounding_box(css("#scene")))
@@ -19,8 +18,7 @@ test "on a phone, the tent and the sliders are in view together" {
 test "on a small screen, the help opens at its top" {
   set_time_limit(2m)
   tab = open_page()
-  (width, height) = each((390, 720), (720, 390))
-  tab.resize(width, height)
+  turn_to(tab, each(Screen { width: 390, height: 720 }, Screen { width: 720, height: 390 }))
   tab.click("How to play")
   wait(500ms)
   expect tab.bounding_boxes(css(".help h3"))[0].y > 0.0

@@ -1,9 +1,9 @@
 import test_tabs { BoundingBox, BrowserTab, css, wait }
 
 import ./player {
-  blue_place, bursts_of, clamp_both_sides, clamp_settings, colors_on, colors_selected, fold,
-  green_gauges, open_page, pixel_of, red_place, shows_blue_clamp, shows_red_clamp, size_of,
-  tent_height,
+  blue_place, bursts_of, clamp_both_sides, clamp_settings, colors_on, colors_selected, desk, fold,
+  green_gauges, open_page, phone, pixel_of, red_place, shows_blue_clamp, shows_red_clamp, size_of,
+  tent_height, turn_to,
 }
 
 with test_tabs
@@ -132,9 +132,7 @@ test "the mouse lowers the coils by their slider, and the arrows on it move no o
 test "the sliders stay where they are as clamps come and go" {
   set_time_limit(2m)
   tab = open_page()
-  (width, height) = each((1100, 760), (390, 800))
-  tab.resize(width, height)
-  wait(200ms)
+  turn_to(tab, each(desk, phone))
   clamp_four_sides(tab)
   with_four = tab.bounding_boxes(css("input[type=range]"))
   for color in ["red", "blue"] { tab.click("Release {color}") }
@@ -167,8 +165,7 @@ test "a double click on red's cross leaves the coils in blue and violet" {
 test "clicking twice on any cross releases just its clamp, whichever others are on" {
   set_time_limit(5m)
   tab = open_page()
-  (width, height) = each((1100, 760), (390, 800))
-  tab.resize(width, height)
+  turn_to(tab, each(desk, phone))
   for first in 0..4 {
     tab.click("Start over")
     for _ in 0..4 { tab.click("Add a clamp") }

@@ -2,8 +2,9 @@ import test_tabs { BoundingBox, BrowserTab, TestColor, css, wait }
 
 import ./picture/camera { Camera, Orbit }
 import ./player {
-  blue_place, clamp_both_sides, colors_on, fold, green_gauges, hold_and_move, open_page, pixel_of,
-  point_at, red_place, shows_blue_clamp, shows_red_clamp, tent_height,
+  blue_place, bundle_place, clamp_both_sides, coil_between_gusts, colors_on, desk_camera, fold,
+  green_gauges, hold_and_move, open_page, phone, pixel_of, point_at, red_place, shows_blue_clamp,
+  shows_red_clamp, tent_height, turn_to,
 }
 import ./rules/vector { vector }
 
@@ -69,22 +70,21 @@ test "the close-up gets out of the way of the bag" {
   }
 
   wait(200ms)
-  seen = bag_box(Camera(Orbit { yaw: -2.28, pitch: 1.16, zoom: 1.05.powi(8) }, 764.0, 760.0))
+  seen = bag_box(desk_camera(Orbit { yaw: -2.28, pitch: 1.16, zoom: 1.05.powi(8) }))
   expect upper.overlaps(seen) and not tab.bounding_box(close_up).overlaps(seen)
 }
 
 test "on a phone, all that a gust calls for is in view, and one finger lowers the coils" {
   set_time_limit(5m)
   tab = open_page()
-  tab.resize(390, 800)
+  turn_to(tab, phone)
   for button in ["Original bag", "Gale"] { tab.click(button) }
-  fold(tab, "0")
-  tab.type("Twist", "360")
-  wait(3s)
+  coil_between_gusts(tab)
+  wait(500ms)
   expect_three_turns(tab, 160.0)
 
   stage = tab.bounding_box(css("#scene"))
-  tent = pixel_of(tab, vector(-0.57, 0.6, 0.0))
+  tent = pixel_of(tab, bundle_place)
   boxes = [".close-up", ".gauges", ".windsock", ".coach", "h1"].map(
     name => tab.bounding_box(css(name))
   )
@@ -93,7 +93,9 @@ test "on a phone, all that a gust calls for is in view, and one finger lowers th
       BoundingBox { x: tent.x - 40.0, y: tent.y - 30.0, width: 80.0, height: 60.0 },
     ]
   for i, box in boxes {
-    expect box.x >= 0.0 and box.x + box.width <= 390.0 and box.y + box.height <= stage.height
+    expect box.x >= 0.0
+      and box.x + box.width <= F64(phone.width)
+      and box.y + box.height <= stage.height
     expect not boxes[..i].any(other => other.overlaps(box))
   }
 

@@ -1,8 +1,8 @@
 import test_tabs { BrowserTab, becomes_true, css, wait }
 
 import ./player {
-  bundle_place, bursts_of, clamp_both_sides, clock_of, coach_lines, coach_says, colors_on, fold,
-  green_gauges, grip_of, hold_and_move, it_fits, open_page, size_of,
+  bundle_place, bursts_of, clamp_both_sides, clock_of, coach_lines, coach_says, coil_between_gusts,
+  colors_on, fold, green_gauges, grip_of, hold_and_move, it_fits, open_page, size_of,
 }
 import ./rules/vector { vector }
 
@@ -52,9 +52,7 @@ test "in a gale at 25 cm, coils in two clamps wait out a gust, and those in four
   tab = open_page()
   clamp_count = each(2, 4)
   for button in ["Original bag", "Gale"] { tab.click(button) }
-  fold(tab, "0")
-  tab.type("Twist", "360")
-  wait(2500ms)
+  coil_between_gusts(tab)
   for _ in 2..clamp_count { tab.click("Add a clamp") }
   tab.type("Tent height", "25")
   wait(1300ms)

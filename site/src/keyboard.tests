@@ -1,9 +1,9 @@
-import test_tabs { BrowserTab, css, wait }
+import test_tabs { BrowserTab, wait }
 
-import ./picture/camera { Camera, Orbit }
+import ./picture/camera { Orbit }
 import ./player {
-  blue_place, clamp_settings, colors_on, colors_selected, open_page, red_paint, shows_blue_clamp,
-  shows_red_clamp, tent_height,
+  blue_place, clamp_settings, colors_on, colors_selected, open_page, shows_blue_clamp,
+  shows_red_clamp, shows_red_clamp_from, tent_height,
 }
 import ./rules/hoop { Hoop }
 import ./rules/vector { vector }
@@ -133,8 +133,7 @@ test "the keys look around and zoom" {
   ] {
     hold(tab, key, 5)
     wait(100ms)
-    pixel = Camera(orbit, 764.0, 760.0).project(place)
-    expect tab.color_at(css("#scene"), pixel.x, pixel.y) == red_paint
+    expect shows_red_clamp_from(tab, orbit, place)
     expect not shows_red_clamp(tab, place)
     hold(tab, opposite, 5)
     wait(100ms)

@@ -5,13 +5,27 @@ import test_tabs { BrowserTab, TestColor, css, open_tab, wait }
 import ./picture/camera { Camera, Orbit, Pixel }
 import ./rules/vector { Vector, between, vector }
 
+// In pixels.
+pub data Screen { width: Int, height: Int }
+
+pub const desk = Screen { width: 1100, height: 760 }
+pub const phone = Screen { width: 390, height: 800 }
+
 pub fn open_page() -> BrowserTab {
   tab = open_tab("/")
-  tab.resize(1100, 760)
   tab.set_frame_rate(20)
-  wait(200ms)
+  turn_to(tab, desk)
   tab
 }
+
+// The wait lets the scene be painted at its new size.
+pub fn turn_to(tab: BrowserTab, screen: Screen) {
+  tab.resize(screen.width, screen.height)
+  wait(200ms)
+}
+
+// On the desk, the stage has all of the screen but the panel.
+pub fn desk_camera(orbit: Orbit) -> Camera { Camera(orbit, 764.0, 760.0) }
 
 pub fn pixel_of(tab: BrowserTab, point: Vector) -> Pixel {
   box = tab.bounding_box(css("#scene"))
@@ -53,9 +67,15 @@ pub fn clamp_both_sides(tab: BrowserTab) {
   wait(700ms)
 }
 
-pub const red_paint = TestColor { r: 224, g: 50, b: 47, a: 255 }
+const red_paint = TestColor { r: 224, g: 50, b: 47, a: 255 }
 
 pub fn shows_red_clamp(tab: BrowserTab, point: Vector) -> Bool { color_of(tab, point) == red_paint }
+
+// The same, on the desk, once the view has been turned or zoomed.
+pub fn shows_red_clamp_from(tab: BrowserTab, orbit: Orbit, point: Vector) -> Bool {
+  pixel = desk_camera(orbit).project(point)
+  tab.color_at(css("#scene"), pixel.x, pixel.y) == red_paint
+}
 
 pub fn shows_blue_clamp(tab: BrowserTab, point: Vector) -> Bool {
   color_of(tab, point) == TestColor { r: 36, g: 104, b: 224, a: 255 }
@@ -80,11 +100,16 @@ pub fn ease_to_bag(tab: BrowserTab) {
   wait(2s)
 }
 
-// The tent is slack until the first gust is over. It's at the bag just as the second begins.
-pub fn pack_between_gusts(tab: BrowserTab) {
+// The tent is slack until 4.7 s, when the first gust is nearly over. The coils are ready at 7.2 s.
+pub fn coil_between_gusts(tab: BrowserTab) {
   fold(tab, "0")
   tab.type("Twist", "360")
   wait(2500ms)
+}
+
+// The tent is at the bag just as the second gust begins.
+pub fn pack_between_gusts(tab: BrowserTab) {
+  coil_between_gusts(tab)
   hold_and_move(tab, bundle_place, above_bag, 20)
   tab.pointer_up()
   wait(2s)

@@ -1,10 +1,10 @@
 import test_tabs { BrowserTab, css, wait }
 
-import ./picture/camera { Camera, Orbit }
+import ./picture/camera { Orbit }
 import ./player {
   blue_place, bundle_place, clamp_both_sides, clamp_settings, click_at, color_of, colors_on,
-  colors_selected, fold, hold_and_move, open_page, pixel_of, red_paint, red_place, shows_blue_clamp,
-  shows_red_clamp,
+  colors_selected, fold, hold_and_move, open_page, phone, pixel_of, red_place, shows_blue_clamp,
+  shows_red_clamp, shows_red_clamp_from, turn_to,
 }
 import ./rules/vector { vector }
 
@@ -91,8 +91,7 @@ test "a drag on the grass turns the view" {
   tab.pointer_down()
   tab.point_at(css("#scene"), 350.0, 300.0)
   wait(200ms)
-  pixel = Camera(Orbit { yaw: -1.5 }, 764.0, 760.0).project(red_place)
-  expect tab.color_at(css("#scene"), pixel.x, pixel.y).r == 224
+  expect shows_red_clamp_from(tab, Orbit { yaw: -1.5 }, red_place)
   expect not shows_red_clamp(tab, red_place)
 }
 
@@ -151,8 +150,7 @@ fn pinch(tab: BrowserTab, gap: F64) {
 }
 
 fn is_zoomed_to(tab: BrowserTab, zoom: F64) -> Bool {
-  pixel = Camera(Orbit { zoom }, 764.0, 760.0).project(red_place)
-  tab.color_at(css("#scene"), pixel.x, pixel.y) == red_paint
+  shows_red_clamp_from(tab, Orbit { zoom }, red_place)
 }
 
 test "two fingers zoom by as much as they spread, as far as the limit, and move no clamp" {
@@ -172,8 +170,7 @@ test "two fingers zoom by as much as they spread, as far as the limit, and move 
 test "a finger can carry coils by their middle, though four clamps crowd round it" {
   set_time_limit(5m)
   tab = open_page()
-  tab.resize(390, 800)
-  wait(200ms)
+  turn_to(tab, phone)
   fold(tab, "360")
   for _ in 0..2 { tab.click("Add a clamp") }
   offset = vector(0.25, 0.0, 0.0)

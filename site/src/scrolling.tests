@@ -1,13 +1,10 @@
 import test_tabs { BrowserTab, css, wait }
 
-import ./player { clamp_settings, coach_lines, fold, grip_of, open_page, size_of, tent_height }
+import ./player {
+  clamp_settings, coach_lines, fold, grip_of, open_page, phone, size_of, tent_height, turn_to,
+}
 
 with test_tabs
-
-fn turn_to_phone(tab: BrowserTab) {
-  tab.resize(390, 800)
-  wait(200ms)
-}
 
 fn panel_top(tab: BrowserTab) -> F64 { tab.bounding_box(css(".clamps")).y }
 
@@ -27,7 +24,7 @@ test "a swipe up from the middle of a slider scrolls the panel, and leaves the c
   tab = open_page()
   tab.click("Original bag")
   fold(tab, "360")
-  turn_to_phone(tab)
+  turn_to(tab, phone)
   top = panel_top(tab)
   for label in ["Twist", "Roll", "Height", "Tent height"] {
     box = tab.bounding_box(label)
@@ -49,7 +46,7 @@ test "a swipe up from the middle of a slider scrolls the panel, and leaves the c
 test "no swipe that scrolls the panel makes a move, whichever control it starts on" {
   set_time_limit(5m)
   tab = open_page()
-  turn_to_phone(tab)
+  turn_to(tab, phone)
   tab.click("Show me")
   wait(1500ms)
   (share, across, down) = each((0.1, 0.0, -60.0), (0.5, 50.0, -60.0), (0.9, -30.0, 60.0))
@@ -73,7 +70,7 @@ test "no swipe that scrolls the panel makes a move, whichever control it starts 
 test "a finger sets any slider by a drag sideways or a tap, and so does a key after a swipe" {
   set_time_limit(5m)
   tab = open_page()
-  turn_to_phone(tab)
+  turn_to(tab, phone)
   for _ in 0..2 { tab.click("Add a clamp") }
   for (label, least, most, above_least) in [
     ("Tent height", "25", "150", "26"),
@@ -106,7 +103,7 @@ test "a finger sets any slider by a drag sideways or a tap, and so does a key af
 test "a tap that stops the panel moving doesn't set the slider that it lands on" {
   set_time_limit(2m)
   tab = open_page()
-  turn_to_phone(tab)
+  turn_to(tab, phone)
   for _ in 0..2 { tab.click("Add a clamp") }
   tab.scroll_by(css("aside"), 0.0, 30.0)
   for (pause, twist) in [(50ms, "0"), (200ms, "-450")] {
@@ -120,7 +117,7 @@ test "a tap that stops the panel moving doesn't set the slider that it lands on"
 test "the wheel over a slider that has the focus scrolls the panel, and sets nothing" {
   set_time_limit(2m)
   tab = open_page()
-  turn_to_phone(tab)
+  turn_to(tab, phone)
   for _ in 0..2 { tab.click("Add a clamp") }
   top = panel_top(tab)
   tab.focus("Twist")

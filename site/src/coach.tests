@@ -8,6 +8,8 @@ import ./rules/vector { vector }
 
 with test_tabs
 
+const keep_twisting = "Twist a clamp, with the slider or the wheel. A full turn makes coils."
+const too_low = "It's too low to coil. Raise the tent to 60 cm before you twist."
 const keep_still = "It fits, but keep still until the gust has passed."
 
 test "any move takes over from the lesson, and so does starting over" {
@@ -74,6 +76,58 @@ test "in a gale at 25 cm, coils in two clamps wait out a gust, and those in four
   expect tab.texts(css(".coach.pleased p")) == [it_fits]
 }
 
+test "a tent is too low to coil at 49 cm, and not at 50" {
+  set_time_limit(2m)
+  tab = open_page()
+  tab.click("Original bag")
+  fold(tab, "0")
+  for (height, words) in [
+    ("51", keep_twisting),
+    ("50", keep_twisting),
+    ("49", too_low),
+    ("55", keep_twisting),
+  ] {
+    tab.type("Tent height", height)
+    wait(500ms)
+    expect coach_lines(tab) == [words[..]]
+  }
+}
+
+test "coils fit from 350° to 385°, and the coach says what's off on either side of that" {
+  set_time_limit(5m)
+  tab = open_page()
+  tab.click("Original bag")
+  fold(tab, "360")
+  for (twist, size, words) in [
+    ("345", some((70, 30)), keep_twisting),
+    ("350", some((70, 23)), it_fits),
+    ("385", some((71, 20)), it_fits),
+    ("390", some((71, 29)), "Nearly!"),
+    ("450", none, "There's too much twist."),
+    ("360", some((70, 18)), it_fits),
+  ] {
+    tab.type("Twist", twist)
+    wait(4s)
+    expect coach_says(tab, words)
+    if size is some(expected) { expect size_of(tab) == expected }
+  }
+}
+
+test "low coils that a breeze flaps too thick are only told to let it pass" {
+  set_time_limit(5m)
+  tab = open_page()
+  for button in ["Original bag", "Breezy"] { tab.click(button) }
+  coil_between_gusts(tab, twist: "355")
+  expect clock_of(tab) == "7.2 s"
+  tab.type("Tent height", "25")
+  wait(2s)
+  expect coach_lines(tab) == ["A gust is blowing!", it_fits]
+  wait(300ms)
+  expect size_of(tab) == (70, 27)
+  expect coach_lines(tab)
+    == ["A gust is blowing!", "The gust is blowing the coils out of shape. Let it pass."]
+}
+
 test "a tent that was twisted low is untwisted and raised, as the coach says, and then coils" {
   set_time_limit(5m)
   tab = open_page()
@@ -86,7 +140,7 @@ test "a tent that was twisted low is untwisted and raised, as the coach says, an
   expect size_of(tab) == (148, 15)
   for (words, slider, setting) in [
     ("It's too low to coil. Untwist it, raise the tent to 60 cm, and wind it again.", "Twist", "0"),
-    ("It's too low to coil. Raise the tent to 60 cm before you twist.", "Tent height", "60"),
+    (too_low, "Tent height", "60"),
   ] {
     expect coach_lines(tab) == [words[..]]
     tab.type(slider, setting)

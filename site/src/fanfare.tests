@@ -39,3 +39,15 @@ test "letting go of a slack tent isn't a burst, and letting go of coils is one" 
   tab.click("Start over")
   expect (clock_of(tab), energy_of(tab), bursts_of(tab)) == ("0.0 s", "0 J", 0)
 }
+
+test "the sound stays off from one bout to the next, and is on again after a reload" {
+  tab = open_page()
+  expect tab.attribute("Sound", "aria-pressed") == "true"
+  for button in ["Sound", "Start over", "Breezy"] {
+    tab.click(button)
+    expect tab.attribute("Sound", "aria-pressed") == "false"
+  }
+
+  tab.reload()
+  expect tab.attribute("Sound", "aria-pressed") == "true"
+}

@@ -2,8 +2,8 @@ import test_tabs { BrowserTab, wait }
 
 import ./picture/camera { Orbit }
 import ./player {
-  blue_place, clamp_settings, colors_on, colors_selected, open_page, shows_blue_clamp,
-  shows_red_clamp, shows_red_clamp_from, tent_height,
+  blue_place, clamp_settings, coach_lines, colors_on, colors_selected, it_fits, open_page,
+  shows_blue_clamp, shows_red_clamp, shows_red_clamp_from, size_of, tent_height,
 }
 import ./rules/hoop { Hoop }
 import ./rules/vector { vector }
@@ -38,6 +38,26 @@ test "the tent can be packed with the keys alone" {
   expect tab.value("Twist") == "360"
   tab.key_down("shift")
   hold(tab, "right", 70)
+  wait(2s)
+  expect tab.is_visible("Zipped!")
+}
+
+test "the example in the README packs the tent, just as it's written" {
+  set_time_limit(5m)
+  tab = open_page()
+  for button in ["Original bag", "Add a clamp", "Add a clamp"] { tab.click(button) }
+  wait(1s)
+  for _ in 0..38 { tab.press("left") }
+  for _ in 0..24 { tab.press("d") }
+  wait(4s)
+  expect size_of(tab) == (70, 18) and coach_lines(tab) == [it_fits]
+
+  tab.key_down("shift")
+  for _ in 0..70 {
+    tab.press("right")
+    wait(50ms)
+  }
+
   wait(2s)
   expect tab.is_visible("Zipped!")
 }

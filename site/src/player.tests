@@ -101,9 +101,9 @@ pub fn ease_to_bag(tab: BrowserTab) {
 }
 
 // The tent is slack until 4.7 s, when the first gust is nearly over. The coils are ready at 7.2 s.
-pub fn coil_between_gusts(tab: BrowserTab) {
+pub fn coil_between_gusts(tab: BrowserTab, twist: Str = "360") {
   fold(tab, "0")
-  tab.type("Twist", "360")
+  tab.type("Twist", twist)
   wait(2500ms)
 }
 

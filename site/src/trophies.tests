@@ -1,8 +1,8 @@
-import test_tabs { wait }
+import test_tabs { css, wait }
 
 import ./player {
   best_times, clock_of, coach_lines, ease_to_bag, fold, no_best_times, open_page,
-  pack_between_gusts, shapes_made,
+  pack_between_gusts, shapes_made, size_of,
 }
 
 with test_tabs
@@ -19,6 +19,19 @@ test "a packing time and a shape are still there after a reload" {
   tab.reload()
   expect best_times(tab) == ["No best time", "Best {time}", "No best time"]
   expect shapes_made(tab).has("Stacked coils")
+}
+
+test "a saddle and a figure eight are named and kept, and the coils are still to be made" {
+  set_time_limit(5m)
+  tab = open_page()
+  fold(tab, "90", gap: 0.9)
+  expect size_of(tab) == (215, 56) and tab.is_visible("Now: Saddle")
+  tab.click("Start over")
+  fold(tab, "240", gap: 1.2)
+  expect size_of(tab) == (124, 77) and tab.is_visible("Now: Figure eight")
+  tab.reload()
+  expect shapes_made(tab) == ["Saddle", "Figure eight"]
+  expect tab.texts(css(".shapes small")) == ["Made", "Made", "Not yet"]
 }
 
 test "the lesson packs the tent, and earns nothing" {

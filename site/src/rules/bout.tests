@@ -1,7 +1,7 @@
 import math { tau }
 
+import ./helpers { watch }
 import ./scorecard { Scorecard }
-import ./tent { wait }
 import ./vector { vector }
 import ./wind { coils_in, run_until }
 
@@ -76,7 +76,7 @@ test "an unzipped tent leaps out of its bag, and opens with no stretch or kink o
   var thrown = copy rematch.tent
   expect thrown.clamps.on_wire.size == 0
   expect across(thrown.wire.hoop.center() - bag.position, up).length() < 0.001
-  wait(edit thrown, 5.0)
+  watch(edit thrown, 5.0)
   expect thrown.wire.stored_energy() < 1.0
 }
 

@@ -1,10 +1,10 @@
 import random
 
-import ./tent { folded, wrench }
+import ./helpers { folded_tent, tightest_curl, watch, wrench }
 import ./vector { Vector, between, turned, vector }
 
 // The open hoop, eased into the shape that `place` gives each joint.
-pub fn reshaped(place: fn(Vector) -> Vector) -> Hoop {
+fn reshaped(place: fn(Vector) -> Vector) -> Hoop {
   var hoop = Hoop.open()
   for step in 1..=40 {
     expect hoop.move_to(
@@ -101,7 +101,7 @@ fn expect_snug(hoop: Hoop) {
 }
 
 test "a lopsided figure eight is measured between the closest boards that hold it" {
-  hoop = folded(0.8, twist: 260.0 / 360.0).wire.hoop
+  hoop = folded_tent(gap: 0.8, twist: 260.0).wire.hoop
   expect_snug(hoop)
 
   // Along the direction in which its joints spread least, it's 84 cm, and too thick for the hamper.
@@ -111,11 +111,11 @@ test "a lopsided figure eight is measured between the closest boards that hold i
 test "a tent is measured snugly, however it's folded and then wrenched" {
   set_time_limit(5m)
   var dice = random.new(each(0..8))
-  var tent = folded(0.7 + 0.6 * dice.float(), twist: dice.float())
+  var tent = folded_tent(gap: 0.7 + 0.6 * dice.float(), twist: 360.0 * dice.float())
   for _ in 0..4 {
     expect_snug(tent.wire.hoop)
     wrench(edit tent, edit dice)
-    _ = tent.advance(1000)
+    watch(edit tent, 0.695, most_bend: tightest_curl)
   }
 }
 

@@ -3,7 +3,7 @@ import random
 import ./bout { Bout }
 import ./clamp { Pose }
 import ./clamps { Color }
-import ./tent { expect_no_stretch_or_kink, expect_sound, tightest_curl, turned_anyhow }
+import ./helpers { expect_no_stretch_or_kink, expect_sound, tightest_curl, turned_anyhow }
 import ./vector { Vector, vector, zero }
 
 // Lets frames pass, at 60 a second, until the bout's clock reads this. The velocity is a carry's.

@@ -1,26 +1,11 @@
-import math { tau }
-
-import ./helpers { watch }
+import ./helpers { add_clamps, folded_bout, one_frame, posed, run_until, wait, watch }
 import ./scorecard { Scorecard }
 import ./vector { vector }
-import ./wind { coils_in, run_until }
-
-fn coiled_for(chosen: Bag, gap: F64) -> Bout {
-  var bout = Bout(chosen)
-  bout.play(:clamp(24))
-  bout.play(:clamp(0))
-  for twist in [0.0, tau] {
-    bout.play(:aim(:blue, Pose { position: vector(gap - 0.9, 0.6, 0.0), twist }))
-    expect bout.advance(4000) == []
-  }
-
-  bout
-}
 
 fn ease_to_bag(edit bout: Bout) {
   for _ in 0..40 {
     bout.play(:carry(vector(0.08, 0.0, 0.0)))
-    expect bout.advance(144) == []
+    expect wait(edit bout, 0.1) == []
   }
 }
 
@@ -31,35 +16,35 @@ test "a bag takes a tent of exactly its size, and not a centimeter more either w
 }
 
 test "tight coils are packed once they reach the bag, and then stay packed" {
-  var bout = coiled_for(:original, 0.66)
+  var bout = folded_bout(bag: :original)
   expect Bag.original.accepts(bout.extent) and not bout.is_packed
   ease_to_bag(edit bout)
   expect bout.is_packed
 
   packed = copy bout
   bout.play(:release(:red))
-  expect bout.advance(100) == [] and bout == packed
+  expect wait(edit bout, 0.1) == [] and bout == packed
 }
 
 test "loose coils go in the holdall, but stop at the rim of the smallest bag" {
   chosen = each(Bag.holdall, Bag.original)
-  var bout = coiled_for(chosen, 0.8)
+  var bout = folded_bout(bag: chosen, gap: 0.8)
   ease_to_bag(edit bout)
   expect bout.is_at_bag() and bout.is_packed == (chosen == :holdall)
   expect across(bout.tent.wire.hoop.center() - bag.position, up).length() > 0.7
 }
 
 test "coils that fit aren't packed if they reach the bag in only one clamp" {
-  var bout = coiled_for(:hamper, 0.66), a_moment_before = copy bout
+  var bout = folded_bout(bag: :hamper), a_moment_before = copy bout
   while not bout.is_packed {
     expect bout.seconds() < 15.0
     bout.play(:carry(vector(0.012, 0.0, 0.0)))
     a_moment_before = copy bout
-    _ = bout.advance(24)
+    wait(edit bout, one_frame)
   }
 
   a_moment_before.play(:release(:red))
-  _ = a_moment_before.advance(48)
+  wait(edit a_moment_before, 2.0 * one_frame)
   from_bag = across(a_moment_before.tent.wire.hoop.center() - bag.position, up).length()
   expect from_bag <= a_moment_before.rim_distance() + 0.1
   expect Bag.hamper.accepts(a_moment_before.extent) and not a_moment_before.is_packed
@@ -67,7 +52,7 @@ test "coils that fit aren't packed if they reach the bag in only one clamp" {
 
 test "an unzipped tent leaps out of its bag, and opens with no stretch or kink on the way" {
   set_time_limit(2m)
-  var bout = coiled_for(each(Bag.hamper, Bag.holdall, Bag.original), 0.66)
+  var bout = folded_bout(bag: each(Bag.hamper, Bag.holdall, Bag.original))
   ease_to_bag(edit bout)
   expect bout.is_packed
 
@@ -82,7 +67,7 @@ test "an unzipped tent leaps out of its bag, and opens with no stretch or kink o
 
 test "however soon it's grabbed, a bout's tent has been open by the time that its clock starts" {
   set_time_limit(2m)
-  var won = coiled_for(:hamper, each(0.35, 0.66))
+  var won = folded_bout(bag: :hamper, gap: each(0.35, 0.66))
   ease_to_bag(edit won)
   expect won.is_packed
 
@@ -93,7 +78,7 @@ test "however soon it's grabbed, a bout's tent has been open by the time that it
         expect frame < 3 * 60
         least_energy = min(least_energy, bout.tent.wire.stored_energy())
         if frame >= first_try { bout.play(:clamp(24)) }
-        _ = bout.advance(24)
+        wait(edit bout, one_frame)
         frame += 1
       }
 
@@ -104,20 +89,20 @@ test "however soon it's grabbed, a bout's tent has been open by the time that it
 
 test "the clock starts with the first clamp, and runs on without it" {
   var bout = Bout(:hamper)
-  _ = bout.advance(144)
+  wait(edit bout, 0.1)
   bout.play(:clamp(0))
-  _ = bout.advance(144)
+  wait(edit bout, 0.1)
   bout.play(:release(:red))
-  _ = bout.advance(144)
+  wait(edit bout, 0.1)
   expect bout.seconds().is_near(0.2, 1e-9)
 }
 
 test "coils that are carried against the edge of the pitch still fit their bag" {
   set_time_limit(2m)
-  var bout = coiled_for(:original, 0.66)
+  var bout = folded_bout(bag: :original)
   for _ in 0..40 {
     bout.play(:carry(vector(-0.08, 0.0, 0.0)))
-    expect bout.advance(144) == []
+    expect wait(edit bout, 0.1) == []
   }
 
   expect bout.tent.wire.hoop.point(24).x.is_near(-3.2, 0.02)
@@ -164,15 +149,12 @@ test "turning a clamp leaves it where it is, wherever on the wire it went on" {
   set_time_limit(2m)
   var bout = Bout(:hamper)
   bout.play(:clamp(24))
-  pose = each(
-    Pose { position: vector(0.0, 1.5, 0.0), roll: -0.25 * tau },
-    Pose { position: vector(2.0, 0.6, 2.4) },
-  )
+  pose = each(posed(vector(0.0, 1.5, 0.0), roll: -90.0), posed(vector(2.0, 0.6, 2.4)))
 
   bout.play(:aim(:red, pose))
-  expect bout.advance(2500) == []
+  expect wait(edit bout, 1.75) == []
   bout.play(:clamp(0))
-  bout.play(:aim(:blue, Pose { position: goals(bout)[1], twist: 0.1 }))
+  bout.play(:aim(:blue, posed(goals(bout)[1], twist: 6.0)))
 
   // A second clamp lifts its point to 60 cm, if it's lower.
   point = bout.tent.wire.hoop.point(0)
@@ -188,16 +170,16 @@ test "gusts wait for the first clamp, and then keep their times at any frame rat
   set_time_limit(5m)
   var bout = Bout(:hamper, weather: :gale)
   for _ in 0..30 {
-    _ = bout.advance(1440)
+    wait(edit bout, 1.0)
     expect bout.seconds() == 0.0 and bout.gust() is none
   }
 
   bout.play(:clamp(24))
-  steps = each(72, 9)
+  frame_rate = each(20.0, 160.0)
   var changes = List<Text>()
   while bout.seconds() < 18.0 {
     before = report_of(bout)
-    expect bout.advance(steps) == []
+    expect wait(edit bout, 1.0 / frame_rate) == []
     if report_of(bout) != before {
       changes.push("{bout.seconds().to_fixed(2)} {report_of(bout)}")
     }
@@ -214,7 +196,7 @@ test "gusts wait for the first clamp, and then keep their times at any frame rat
 fn hoisted(edit bout: Bout, meters: F64) -> List<F64> {
   bout.play(:hoist(meters))
   for _ in 0..40 {
-    expect bout.advance(144) == [] and bout.tent.clamps.grip() == 1.0
+    expect wait(edit bout, 0.1) == [] and bout.tent.clamps.grip() == 1.0
   }
 
   bout.tent.clamps.on_wire.values().map(clamp => clamp.pose.position.y)
@@ -222,8 +204,8 @@ fn hoisted(edit bout: Bout, meters: F64) -> List<F64> {
 
 test "a fold is hoisted all the way up and down with no loss of grip, and is then as it was" {
   set_time_limit(5m)
-  var bout = coils_in(:calm, degrees: each(360.0, 300.0, 260.0))
-  for _ in 2..each(2, 4) { bout.play(:clamp(bout.tent.suggested_spot())) }
+  var bout = folded_bout(twist: each(360.0, 300.0, 260.0))
+  add_clamps(edit bout, each(0, 2))
   (before, height) = (bout.extent, bout.tent.height())
   expect hoisted(edit bout, 9.0).any(top => top.is_near(1.5, 1e-6))
 
@@ -237,10 +219,10 @@ test "a fold is hoisted all the way up and down with no loss of grip, and is the
 
 test "clamps that go on during a hoist go along with it" {
   set_time_limit(2m)
-  var bout = coils_in(:calm)
+  var bout = folded_bout()
   bout.play(:hoist(-0.35))
   for _ in 0..2 {
-    _ = bout.advance(each(0, 250))
+    wait(edit bout, each(0.0, 0.174))
     bout.play(:clamp(bout.tent.suggested_spot()))
   }
 
@@ -265,11 +247,11 @@ test "a hoist moves every clamp alike, and only the way that it's asked" (
 
 test "a tent at the bag is packed by a swap to one that it fits, and then keeps that bag" {
   set_time_limit(2m)
-  var bout = coiled_for(:original, 0.8)
+  var bout = folded_bout(bag: :original, gap: 0.8)
   ease_to_bag(edit bout)
   expect bout.is_at_bag() and not bout.is_packed
   bout.swap_bag(:holdall)
-  expect bout.advance(24) == [] and bout.is_packed and bout.bag == :holdall
+  expect wait(edit bout, one_frame) == [] and bout.is_packed and bout.bag == :holdall
 
   packed = copy bout
   bout.swap_bag(each(Bag.hamper, Bag.original))
@@ -278,20 +260,20 @@ test "a tent at the bag is packed by a swap to one that it fits, and then keeps 
 
 test "a bag that's swapped in over a tent too large for it neither takes it nor moves it" {
   set_time_limit(2m)
-  var bout = coiled_for(:original, 1.2)
+  var bout = folded_bout(bag: :original, gap: 1.2)
   ease_to_bag(edit bout)
   var unswapped = copy bout
   bout.swap_bag(:holdall)
-  expect bout.advance(1440) == [] and unswapped.advance(1440) == []
+  expect wait(edit bout, 1.0) == [] and wait(edit unswapped, 1.0) == []
   expect bout.is_at_bag() and not bout.is_packed and bout.tent == unswapped.tent
 }
 
 test "swapping on every frame changes nothing about a gust, or the burst that it brings" {
   set_time_limit(2m)
-  var steady = coils_in(:gale), swapped = copy steady
+  var steady = folded_bout(weather: :gale), swapped = copy steady
   for frame in 0..4 * 60 {
     swapped.swap_bag(Bag.all[frame % 3])
-    expect swapped.advance(24) == steady.advance(24)
+    expect wait(edit swapped, one_frame) == wait(edit steady, one_frame)
     expect swapped.tent == steady.tent and swapped.gust() == steady.gust()
   }
 
@@ -300,25 +282,25 @@ test "swapping on every frame changes nothing about a gust, or the burst that it
 
 test "an unzipped tent leaps on through a swap, which comes before its bout has begun" {
   set_time_limit(2m)
-  var won = coiled_for(:hamper, 0.66)
+  var won = folded_bout(bag: :hamper)
   won.swap_bag(:holdall)
   ease_to_bag(edit won)
   expect won.is_packed and won.was_swapped
 
   var bout = won.unzipped()
   bout.swap_bag(:original)
-  expect bout.advance(24) == [] and bout.is_leaping
+  expect wait(edit bout, one_frame) == [] and bout.is_leaping
   expect bout.bag == :original and not bout.was_swapped
 }
 
 test "a bout's bag counts as swapped from the first clamp on, even if that has come off again" {
-  (steps, is_released) = each((0, false), (24, true))
+  (seconds, is_released) = each((0.0, false), (one_frame, true))
   var bout = Bout(:hamper)
-  _ = bout.advance(144)
+  wait(edit bout, 0.1)
   bout.swap_bag(:holdall)
   expect not bout.was_swapped
   bout.play(:clamp(24))
-  _ = bout.advance(steps)
+  wait(edit bout, seconds)
   if is_released { bout.play(:release(:red)) }
   bout.swap_bag(:original)
   expect bout.was_swapped
@@ -326,7 +308,7 @@ test "a bout's bag counts as swapped from the first clamp on, even if that has c
 
 test "a win sets a best time only if the whole bout was fought for its bag" {
   set_time_limit(2m)
-  coils = coiled_for(:holdall, 0.66)
+  coils = folded_bout(bag: :holdall)
   cases: List<(List<Bag>, List<Bag>)> = [
     ([:holdall], [:holdall]),
     ([:hamper], []),

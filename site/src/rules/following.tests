@@ -5,12 +5,8 @@ import ./advice { Advice, advice_for }
 import ./bout { Bout }
 import ./clamp { Clamp, Pose }
 import ./clamps { Color }
+import ./helpers { add_clamps, clamped_bout, release_all, wait }
 import ./vector { Vector, across, up, vector, zero }
-import ./weather { second }
-
-fn wait(edit bout: Bout, seconds: F64) {
-  _ = bout.advance((seconds * F64(second)).to_int_clamped())
-}
 
 // The player leaves the first clamp where it is, and works the second.
 fn held(bout: Bout, index: Int) -> (Color, Clamp) {
@@ -31,7 +27,7 @@ fn nudge(edit bout: Bout, offset: Vector = zero, twist: F64 = 0.0, roll: F64 = 0
   bout.play(:aim(color, Pose {
     position: clamp.goal.position + offset,
     twist: clamp.goal.twist + twist.to_radians(),
-    roll: clamp.goal.roll + roll,
+    roll: clamp.goal.roll + roll.to_radians(),
   }))
 }
 
@@ -78,7 +74,7 @@ fn obey(edit bout: Bout, advice: Advice) {
     :unsettled => {
       wait(edit bout, 1.0)
       if advice_for(bout) != :unsettled { return }
-      for color in Color.all { bout.play(:release(color)) }
+      release_all(edit bout)
       wait(edit bout, 3.0)
     }
     :stand_back | :winding | :unwinding | :slipping => {}
@@ -102,9 +98,9 @@ fn follow(edit bout: Bout) -> List<Advice> {
   heard
 }
 
-fn clamped() -> Bout {
-  var bout = Bout(:original)
-  for spot in [24, 0] { bout.play(:clamp(spot)) }
+// The two clamps have had time to lift the tent.
+fn lifted() -> Bout {
+  var bout = clamped_bout()
   wait(edit bout, 1.0)
   bout
 }
@@ -123,7 +119,7 @@ fn wind_to(edit bout: Bout, degrees: F64) {
 test "following the coach coils a tent that was twisted at any height" {
   set_time_limit(5m)
   var dice = random.new(each(0..8))
-  var bout = clamped()
+  var bout = lifted()
   squeeze(edit bout, gap: 0.55 + 0.3 * dice.float())
   set_height(edit bout, 0.25 + 0.35 * dice.float())
   wait(edit bout, 0.7)
@@ -134,7 +130,7 @@ test "following the coach coils a tent that was twisted at any height" {
 
 test "a tent that's lowered once it's well on its way to coils is only told to twist on" {
   set_time_limit(5m)
-  var bout = clamped()
+  var bout = lifted()
   (gap, degrees) = each((0.66, 170.0), (0.85, 250.0), (0.66, 330.0))
   squeeze(edit bout, gap: gap)
   wind_to(edit bout, degrees)
@@ -144,8 +140,9 @@ test "a tent that's lowered once it's well on its way to coils is only told to t
   expect heard.has(:carry) and not heard.has(:wound_too_low)
 }
 
-fn coiled() -> Bout {
-  var bout = clamped()
+// The kept seeds below start from this, so the shared fold can't stand in for it.
+fn wound_by_player() -> Bout {
+  var bout = lifted()
   squeeze(edit bout)
   wind_to(edit bout, 360.0)
   bout
@@ -153,7 +150,7 @@ fn coiled() -> Bout {
 
 test "following the coach coils a tent again after a burst, whichever clamp stayed on" {
   set_time_limit(5m)
-  var bout = coiled()
+  var bout = wound_by_player()
   bout.play(:release(each(Color.red, Color.blue)))
   wait(edit bout, each(0.2, 1.0, 2.0, 5.0))
   heard = follow(edit bout)
@@ -162,11 +159,11 @@ test "following the coach coils a tent again after a burst, whichever clamp stay
 
 test "following the coach coils a tent that got extra clamps at any stage of the fold" {
   set_time_limit(5m)
-  var bout = clamped()
+  var bout = lifted()
   (gap, degrees) = each((1.8, 0.0), (0.66, 0.0), (0.66, 200.0))
   squeeze(edit bout, gap: gap)
   wind_to(edit bout, degrees)
-  for _ in 0..each(1, 2) { bout.play(:clamp(bout.tent.suggested_spot())) }
+  add_clamps(edit bout, each(1, 2))
   heard = follow(edit bout)
   expect heard.has(:carry) and bout.tent.burst_count == 0
 }
@@ -181,7 +178,7 @@ fn meddle(edit bout: Bout, edit dice: random.Rng) {
     4 => set_gap(edit bout, 0.5 + 0.5 * dice.float())
     5 => set_height(edit bout, 0.25 + 0.7 * dice.float())
     6 => nudge(edit bout, offset: vector(0.0, dice.float() - 0.5, dice.float() - 0.5) * 0.5)
-    7 => nudge(edit bout, roll: 2.0 * dice.float() - 1.0)
+    7 => nudge(edit bout, roll: (2.0 * dice.float() - 1.0).to_degrees())
     else => wind_to(edit bout, 450.0 * dice.float())
   }
 
@@ -189,7 +186,7 @@ fn meddle(edit bout: Bout, edit dice: random.Rng) {
 }
 
 fn meddled_with(seed: Int) -> Bout {
-  var dice = random.new(seed), bout = if seed % 3 == 0 { clamped() } else { coiled() }
+  var dice = random.new(seed), bout = if seed % 3 == 0 { lifted() } else { wound_by_player() }
   if seed % 3 == 2 {
     for spot in [12, 36] { bout.play(:clamp(spot)) }
   }

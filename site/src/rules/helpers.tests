@@ -5,14 +5,19 @@
 import math { tau }
 import random
 
+import ./bag { Bag }
+import ./bout { Bout }
 import ./clamp { Pose }
 import ./clamps { Color }
-import ./hoop { segment_count, share_a_joint, spots }
+import ./hoop { Spot, segment_count, share_a_joint, spots }
 import ./segment { closest_shares }
 import ./spring { segment_length }
 import ./tent { Tent }
-import ./vector { Vector, vector }
+import ./vector { Vector, vector, zero }
+import ./weather { Weather }
 import ./wire { Wire }
+
+pub const one_frame = 1.0 / 60.0
 
 fn steps_in(seconds: F64) -> Int { (seconds * 1440.0).to_int_clamped() }
 
@@ -23,6 +28,55 @@ pub fn posed(position: Vector, twist: F64 = 0.0, roll: F64 = 0.0) -> Pose {
 // The blue clamp's pose in a fold. The red one stays at x = -0.9. By default it's the coils.
 pub fn blue_pose(gap: F64 = 0.66, twist: F64 = 360.0, roll: F64 = 0.0) -> Pose {
   posed(vector(gap - 0.9, 0.6, 0.0), twist: twist, roll: roll)
+}
+
+// Lets time pass, all in one frame. Returns the clamps that slipped off.
+pub fn wait(edit bout: Bout, seconds: F64) -> ignorable List<Color> {
+  bout.advance(steps_in(seconds))
+}
+
+// Lets frames pass until the bout's clock reads this. The velocity is a carry's.
+pub fn run_until(edit bout: Bout, seconds: F64, velocity: Vector = zero) {
+  while bout.seconds() < seconds - 1e-9 and not bout.is_packed {
+    bout.play(:carry(velocity / 60.0))
+    wait(edit bout, one_frame)
+  }
+}
+
+// Red and blue have just gone on, and are opposite unless blue is given another spot.
+pub fn clamped_bout(bag: Bag = :original, weather: Weather = :calm, blue_spot: Spot = 0) -> Bout {
+  var bout = Bout(bag, weather: weather)
+  for spot in [24, blue_spot] { bout.play(:clamp(spot)) }
+  bout
+}
+
+// The blue clamp comes in, and is twisted once the first gust is over. The fold is ready at 8 s,
+// and the next gust is due at 9.
+pub fn fold(edit bout: Bout, pose: Pose) {
+  bout.play(:aim(:blue, Pose { ..pose, twist: 0.0 }))
+  expect wait(edit bout, 5.0) == []
+  bout.play(:aim(:blue, pose))
+  expect wait(edit bout, 3.0) == []
+}
+
+pub fn folded_bout(
+  bag: Bag = :original,
+  weather: Weather = :calm,
+  gap: F64 = 0.66,
+  twist: F64 = 360.0,
+) -> Bout {
+  var bout = clamped_bout(bag: bag, weather: weather)
+  fold(edit bout, blue_pose(gap: gap, twist: twist))
+  bout
+}
+
+// Each goes on where the white ring would be.
+pub fn add_clamps(edit bout: Bout, count: Int) {
+  for _ in 0..count { bout.play(:clamp(bout.tent.suggested_spot())) }
+}
+
+pub fn release_all(edit bout: Bout) {
+  for color in Color.all { bout.play(:release(color)) }
 }
 
 // Lets time pass, and looks at the wire after every step. Returns the clamps that slipped off.
@@ -36,7 +90,7 @@ pub fn watch(edit tent: Tent, seconds: F64, most_bend: F64 = 90.0) -> ignorable 
   slipped
 }
 
-// A tent by itself, which is watched as the blue clamp comes in and then turns.
+// The same fold without a bout, so that the wire can be watched all the way.
 pub fn folded_tent(gap: F64 = 0.66, twist: F64 = 360.0, roll: F64 = 0.0) -> Tent {
   var tent = Tent()
   expect tent.clamp(24) == :red and tent.clamp(0) == :blue

@@ -1,4 +1,5 @@
 import ./bag { Bag }
+import ./helpers { one_frame, wait }
 import ./shape { Shape, shape_of }
 import ./weather { Weather }
 
@@ -7,8 +8,8 @@ test "the lesson makes each shape that it names, and packs every bag" {
   var bout = Bout(each(Bag.hamper, Bag.holdall, Bag.original)), lesson = Lesson()
   var ends_as = Map<Part, Shape>()
   for _ in 0..20 * 60 {
-    if lesson.next_move(bout, 1.0 / 60.0) is some(move) { bout.play(move) }
-    expect bout.advance(24) == []
+    if lesson.next_move(bout, one_frame) is some(move) { bout.play(move) }
+    expect wait(edit bout, one_frame) == []
     ends_as[lesson.part] = shape_of(bout.tent.wire, bout.extent)
   }
 
@@ -19,12 +20,14 @@ test "the lesson makes each shape that it names, and packs every bag" {
 test "in the wind, the lesson uses and names each defense, and packs every bag" {
   set_time_limit(10m)
   weather = each(Weather.breezy, Weather.gale)
-  (chosen, steps) = each((Bag.hamper, 24), (Bag.holdall, 48), (Bag.original, 72), (Bag.original, 9))
+  (chosen, frame_rate) =
+    each((Bag.hamper, 60.0), (Bag.holdall, 30.0), (Bag.original, 20.0), (Bag.original, 160.0))
+  frame = 1.0 / frame_rate
   var bout = Bout(chosen, weather: weather), lesson = Lesson()
   var ends_as = Map<Part, Shape>(), captions = Set<Text>()
   while not bout.is_packed {
-    if lesson.next_move(bout, F64(steps) / 1440.0) is some(move) { bout.play(move) }
-    expect bout.advance(steps) == [] and bout.seconds() < 30.0 and bout.tent.clamps.grip() > 0.3
+    if lesson.next_move(bout, frame) is some(move) { bout.play(move) }
+    expect wait(edit bout, frame) == [] and bout.seconds() < 30.0 and bout.tent.clamps.grip() > 0.3
     ends_as[lesson.part] = shape_of(bout.tent.wire, bout.extent)
     captions.add(lesson.caption())
     if bout.gust() is some(gust) and gust.swell() == 1.0 and bout.tent.tightness() > 0.5 {
@@ -44,8 +47,8 @@ test "the lesson packs the tent though its bag is swapped twice a second" {
   var bout = Bout(:hamper, weather: each(Weather.calm, Weather.gale)), lesson = Lesson(), frame = 0
   while not bout.is_packed {
     bout.swap_bag(Bag.all[frame / 30 % 3])
-    if lesson.next_move(bout, 1.0 / 60.0) is some(move) { bout.play(move) }
-    expect bout.advance(24) == [] and bout.seconds() < 30.0
+    if lesson.next_move(bout, one_frame) is some(move) { bout.play(move) }
+    expect wait(edit bout, one_frame) == [] and bout.seconds() < 30.0
     frame += 1
   }
 

@@ -1,8 +1,7 @@
 import ./advice { Advice, advice_for, words_for }
-import ./clamps { Color }
+import ./helpers { add_clamps, folded_bout, one_frame, release_all, run_until, wait }
 import ./vector { vector, zero }
 import ./weather { Weather }
-import ./wind { coils_in, run_until }
 
 fn words_at(edit bout: Bout, seconds: F64, is_carried: Bool = false) -> Text {
   run_until(edit bout, seconds, velocity: if is_carried { vector(0.0, 0.0, 1.0) } else { zero })
@@ -11,7 +10,7 @@ fn words_at(edit bout: Bout, seconds: F64, is_carried: Bool = false) -> Text {
 
 test "in a gale, the coach names one unused defense after another, until the coils are safe" {
   set_time_limit(2m)
-  var bout = coils_in(:gale)
+  var bout = folded_bout(weather: :gale)
   expect words_at(edit bout, 8.2, is_carried: true) == "A gust is coming! Stand still."
   expect words_at(edit bout, 8.7) == "A gust is coming! Lower the whole tent to 25 cm."
   bout.play(:hoist(-0.35))
@@ -29,7 +28,7 @@ test "in a gale, the coach names one unused defense after another, until the coi
 test "the coach names a defense for just those coils that a gust would burst" {
   set_time_limit(5m)
   (weather, needed) = each((Weather.breezy, 1), (Weather.gale, 2))
-  coils = coils_in(weather)
+  coils = folded_bout(weather: weather)
   for choice in 0..8 {
     in_use = Defense.all.filter(defense => (choice >> Int(defense)) % 2 == 1)
     var bout = copy coils
@@ -47,7 +46,7 @@ test "the coach names a defense for just those coils that a gust would burst" {
 
 test "a slack tent gets the warning, and needs no defense" {
   set_time_limit(2m)
-  var bout = coils_in(:gale, degrees: 0.0)
+  var bout = folded_bout(weather: :gale, twist: 0.0)
   expect words_at(edit bout, 8.5, is_carried: true) == "A gust is coming!"
 }
 
@@ -55,12 +54,12 @@ test "after a burst the coach says whether a gust was blowing, until a clamp goe
   set_time_limit(2m)
   (weather, time, is_in_gust) =
     each((Weather.calm, 10.0, false), (Weather.breezy, 8.9, false), (Weather.breezy, 10.9, true))
-  var bout = coils_in(weather)
+  var bout = folded_bout(weather: weather)
   run_until(edit bout, time)
-  for color in Color.all { bout.play(:release(color)) }
+  release_all(edit bout)
 
   // One long frame goes past the start of the gust, or its end.
-  _ = bout.advance(2000)
+  wait(edit bout, 1.4)
   expect advice_for(bout) == if is_in_gust { :burst_in_gust } else { :burst }
   bout.play(:clamp(24))
   expect advice_for(bout) == :second_clamp and bout.tent.burst_count == 1
@@ -68,8 +67,8 @@ test "after a burst the coach says whether a gust was blowing, until a clamp goe
 
 // The coils at 8.8 s, just before a gust.
 fn coils_held(weather: Weather, clamp_count: Int, height: F64) -> Bout {
-  var bout = coils_in(weather)
-  for _ in 2..clamp_count { bout.play(:clamp(bout.tent.suggested_spot())) }
+  var bout = folded_bout(weather: weather)
+  add_clamps(edit bout, clamp_count - 2)
   bout.play(:hoist(height - 0.6))
   run_until(edit bout, 8.8)
   bout
@@ -98,7 +97,7 @@ test "a player who waits, and sets off the moment that the coach says so, keeps 
       expect words_for(advice_for(bout)).contains("still until the gust has passed")
     }
 
-    expect bout.seconds() < 11.0 and bout.advance(24) == []
+    expect bout.seconds() < 11.0 and wait(edit bout, one_frame) == []
   }
 
   expect bout.seconds() > 10.4 and survives_carrying(bout)
@@ -106,7 +105,7 @@ test "a player who waits, and sets off the moment that the coach says so, keeps 
 
 test "a tent that doesn't fit gets its folding advice, however risky it would be to carry" {
   set_time_limit(2m)
-  var bout = coils_in(:gale, degrees: 300.0)
+  var bout = folded_bout(weather: :gale, twist: 300.0)
   expect is_risky_to_carry(bout) and advice_for(bout) == :keep_twisting
   bout.swap_bag(:hamper)
   expect advice_for(bout) == :keep_still
@@ -114,7 +113,7 @@ test "a tent that doesn't fit gets its folding advice, however risky it would be
 
 test "coils of less than a full turn are to keep still all through the gust that flaps them" {
   set_time_limit(5m)
-  var bout = coils_in(:gale, degrees: 330.0)
+  var bout = folded_bout(weather: :gale, twist: 330.0)
   bout.swap_bag(:holdall)
   bout.play(:hoist(-0.35))
   for frame in 0..90 {
@@ -125,14 +124,14 @@ test "coils of less than a full turn are to keep still all through the gust that
 
 test "no coils that fit before a gust are told to change their fold during it" {
   set_time_limit(5m)
-  var bout = coils_in(:gale, degrees: each(330.0, 345.0, 390.0))
+  var bout = folded_bout(weather: :gale, twist: each(330.0, 345.0, 390.0))
   bout.swap_bag(:holdall)
-  for _ in 2..each(2, 4) { bout.play(:clamp(bout.tent.suggested_spot())) }
+  add_clamps(edit bout, each(0, 2))
   bout.play(:hoist(-0.35))
   run_until(edit bout, 9.0)
   expect bout.bag.accepts(bout.extent)
   while bout.seconds() < 11.0 {
-    expect bout.advance(24) == []
+    expect wait(edit bout, one_frame) == []
     expect [Advice.carry, :keep_still, :blown_open, :blown_at_risk].has(advice_for(bout))
   }
 }

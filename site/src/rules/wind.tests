@@ -1,35 +1,16 @@
 import random
 
 import ./bout { Bout }
-import ./clamp { Pose }
 import ./clamps { Color }
-import ./helpers { expect_no_stretch_or_kink, expect_sound, tightest_curl, turned_anyhow }
-import ./vector { Vector, vector, zero }
-
-// Lets frames pass, at 60 a second, until the bout's clock reads this. The velocity is a carry's.
-pub fn run_until(edit bout: Bout, seconds: F64, velocity: Vector = zero) {
-  while bout.seconds() < seconds - 1e-9 and not bout.is_packed {
-    bout.play(:carry(velocity / 60.0))
-    _ = bout.advance(24)
-  }
+import ./helpers {
+  add_clamps, expect_no_stretch_or_kink, expect_sound, folded_bout, one_frame, release_all,
+  run_until, tightest_curl, turned_anyhow, wait,
 }
-
-// The coils, which are wound after the first gust. They're ready at 8 s, and the next is due at 9.
-pub fn coils_in(weather: Weather, degrees: F64 = 360.0) -> Bout {
-  var bout = Bout(:original, weather: weather)
-  bout.play(:clamp(24))
-  bout.play(:clamp(0))
-  position = vector(-0.24, 0.6, 0.0)
-  bout.play(:aim(:blue, Pose { position }))
-  run_until(edit bout, 5.0)
-  bout.play(:aim(:blue, Pose { position, twist: degrees.to_radians() }))
-  run_until(edit bout, 8.0)
-  bout
-}
+import ./vector { Vector, vector }
 
 // Takes the coils through the gust from 9 to 11 s. They're carried past the bag, and not to it.
-pub fn ride_out(edit bout: Bout, stance: Stance) {
-  for _ in 2..stance.clamp_count { bout.play(:clamp(bout.tent.suggested_spot())) }
+fn ride_out(edit bout: Bout, stance: Stance) {
+  add_clamps(edit bout, stance.clamp_count - 2)
   bout.play(:hoist(stance.height - 0.6))
   run_until(edit bout, 9.0)
   expect bout.tent.clamps.grip() == 1.0
@@ -40,7 +21,7 @@ test "three coils need one defense when it's breezy, and two in a gale" {
   set_time_limit(5m)
   (weather, needed) = each((Weather.breezy, 1), (Weather.gale, 2))
   (speed, clamp_count, height) = (each(0.0, 1.0), each(4, 2), each(0.25, 0.6))
-  var bout = coils_in(weather)
+  var bout = folded_bout(weather: weather)
   ride_out(edit bout, Stance { speed, clamp_count, height })
   if [speed == 0.0, clamp_count == 4, height == 0.25].count(is_used => is_used) < needed {
     expect bout.tent.is_loose()
@@ -56,7 +37,7 @@ test "three coils need one defense when it's breezy, and two in a gale" {
 test "half a defense saves some of the grip, and so does a looser fold" {
   set_time_limit(5m)
   defended = Stance { speed: 0.0, clamp_count: 4, height: 0.25 }
-  coils = coils_in(:gale)
+  coils = folded_bout(weather: :gale)
   grips = each(
     [0.0, 0.5, 1.0].map(speed => Stance { ..defended, speed }),
     [4, 3, 2].map(clamp_count => Stance { ..defended, clamp_count }),
@@ -70,14 +51,14 @@ test "half a defense saves some of the grip, and so does a looser fold" {
 
   expect grips[0] - grips[1] > 0.1 and grips[1] - grips[2] > 0.1
 
-  var looser = coils_in(:gale, degrees: 200.0)
+  var looser = folded_bout(weather: :gale, twist: 200.0)
   ride_out(edit looser, Stance { ..defended, clamp_count: 2 })
   expect grips[2] + 0.1 < looser.tent.clamps.grip() < 1.0
 }
 
 test "in the calm, coils keep their grip, and can be carried at 1.6 m/s but not at 2" {
   set_time_limit(5m)
-  var coils = coils_in(:calm)
+  var coils = folded_bout()
   for second in 9..=28 {
     run_until(edit coils, F64(second))
     expect coils.gust() is none and coils.tent.clamps.grip() == 1.0
@@ -93,8 +74,10 @@ test "in the calm, coils keep their grip, and can be carried at 1.6 m/s but not 
 test "until a gust blows, a gale is just like the calm" {
   set_time_limit(2m)
   var calm = Bout(:hamper), gale = Bout(:hamper, weather: :gale)
-  for steps in [7000, 3 * 1440] {
-    expect calm.advance(steps) == [] and gale.advance(steps) == [] and calm.tent == gale.tent
+  for seconds in [5.0, 3.0] {
+    expect wait(edit calm, seconds) == []
+      and wait(edit gale, seconds) == []
+      and calm.tent == gale.tent
     calm.play(:clamp(24))
     gale.play(:clamp(24))
   }
@@ -102,10 +85,10 @@ test "until a gust blows, a gale is just like the calm" {
 
 test "a gust does the same to the tent, however time is cut into frames" {
   set_time_limit(2m)
-  coils = coils_in(:gale)
-  outcomes = [9, 72, 2880].map(steps => {
+  coils = folded_bout(weather: :gale)
+  outcomes = [640, 80, 2].map(frames => {
     var bout = copy coils
-    for _ in 0..2 * 2880 / steps { _ = bout.advance(steps) }
+    for _ in 0..frames { wait(edit bout, 4.0 / F64(frames)) }
     bout
   })
 
@@ -114,12 +97,12 @@ test "a gust does the same to the tent, however time is cut into frames" {
 
 test "a gust shoves the wire by centimeters, whether or not it's folded" {
   set_time_limit(2m)
-  var bout = coils_in(each(Weather.breezy, Weather.gale), degrees: each(0.0, 360.0))
+  var bout = folded_bout(weather: each(Weather.breezy, Weather.gale), twist: each(0.0, 360.0))
   run_until(edit bout, 9.0)
   before = copy bout.tent.wire.hoop.joints
   var furthest = 0.0
   for _ in 0..10 {
-    _ = bout.advance(144)
+    wait(edit bout, 0.1)
     for i, joint in bout.tent.wire.hoop.joints {
       furthest = max(furthest, (joint - before[i]).length())
     }
@@ -137,7 +120,7 @@ test "a slack tent keeps its clamps and their grip in a gale, however it's held"
   // weather.
   for i in 0..count {
     bout.play(:clamp((24 + i * apart) % segment_count))
-    _ = bout.advance(720)
+    wait(edit bout, 0.5)
   }
 
   run_until(edit bout, bout.seconds() + 1.0, velocity: up * each(0.0, 0.85))
@@ -149,10 +132,10 @@ test "a slack tent keeps its clamps and their grip in a gale, however it's held"
 
 test "a tent that's only just slack keeps its clamps in a gale, even when it's held high" {
   set_time_limit(2m)
-  var bout = coils_in(:gale, degrees: 90.0)
+  var bout = folded_bout(weather: :gale, twist: 90.0)
   expect 15.0 < bout.tent.wire.stored_energy() < 20.0
   count = each(2, 3, 4)
-  for _ in 2..count { bout.play(:clamp(bout.tent.suggested_spot())) }
+  add_clamps(edit bout, count - 2)
   run_until(edit bout, 9.0, velocity: up * 0.85)
   run_until(edit bout, 17.0)
   expect bout.tent.clamps.on_wire.size == count
@@ -162,9 +145,9 @@ fn stray_of(bout: Bout) -> Vector { across(bout.tent.wire.hoop.center(), up) }
 
 test "coils that are let go in a gust open, are blown about, and drift back" {
   set_time_limit(2m)
-  var bout = coils_in(:gale)
+  var bout = folded_bout(weather: :gale)
   run_until(edit bout, 9.8)
-  for color in Color.all { bout.play(:release(color)) }
+  release_all(edit bout)
   run_until(edit bout, 11.8)
   expect bout.tent.wire.stored_energy() < 10.0
   run_until(edit bout, 15.0)
@@ -172,46 +155,46 @@ test "coils that are let go in a gust open, are blown about, and drift back" {
   run_until(edit bout, 16.5)
   expect bout.gust() is some(gust) and 0.5 < stray_of(bout).dot(gust.heading()) < 1.0
 
-  for _ in 0..2 { bout.play(:clamp(bout.tent.suggested_spot())) }
+  add_clamps(edit bout, 2)
   run_until(edit bout, 20.0)
   expect bout.tent.clamps.on_wire.size == 2
 }
 
 test "a tent that's let go beside its bag in a gust isn't packed" {
   set_time_limit(2m)
-  var bout = coils_in(:breezy)
+  var bout = folded_bout(weather: :breezy)
   run_until(edit bout, 9.0, velocity: vector(1.5, 0.0, 0.0))
   run_until(edit bout, 9.5)
   bout.play(:carry(vector(0.25, 0.0, 0.0)))
-  for color in Color.all { bout.play(:release(color)) }
+  release_all(edit bout)
   run_until(edit bout, 14.0)
   expect not bout.is_packed
 }
 
 test "in a gust, the bag goes by the readings of the moment, and then the wind drops" {
   set_time_limit(2m)
-  var bout = coils_in(:breezy)
-  for _ in 0..2 { bout.play(:clamp(bout.tent.suggested_spot())) }
+  var bout = folded_bout(weather: :breezy)
+  add_clamps(edit bout, 2)
   run_until(edit bout, 11.0, velocity: vector(1.0, 0.0, 0.0))
   expect bout.is_packed and 9.0 < bout.seconds() < 11.0 and bout.gust() is none
 }
 
 test "however it's wrenched in a gale, the wire stays sound, opens, and stays within reach" {
   set_time_limit(5m)
-  var bout = coils_in(:gale), dice = random.new(each(0..6))
+  var bout = folded_bout(weather: :gale), dice = random.new(each(0..6))
   for _ in 0..5 {
     bout.play(:clamp(dice.below(segment_count)))
     position = vector(dice.float() - 0.5, dice.float(), dice.float() - 0.5) * 1.4
     bout.play(:aim(Color.all[dice.below(4)], turned_anyhow(position, edit dice)))
     for _ in 0..90 {
-      _ = bout.advance(24)
+      wait(edit bout, one_frame)
       expect_no_stretch_or_kink(bout.tent.wire.hoop.joints, tightest_curl)
     }
 
     expect_sound(bout.tent)
   }
 
-  for color in Color.all { bout.play(:release(color)) }
+  release_all(edit bout)
   for second in 16..=20 {
     run_until(edit bout, F64(second))
     expect stray_of(bout).length() < 2.0

@@ -33,7 +33,7 @@ pub var is_help_open = false
 
 pub live shape = shape_of(@bout.tent.wire, @bout.extent)
 
-pub live blowing = if @bout.gust() is some(gust) and gust.is_blowing() { some(gust) } else { none }
+pub live blowing = @bout.blowing_gust()
 
 pub live colors_in_use = if @bout.is_packed {
   []

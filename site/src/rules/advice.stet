@@ -6,7 +6,7 @@ import ./hoop { segment_count }
 import ./shape { shape_of }
 import ./vector { up }
 import ./warning { is_risky_to_carry }
-import ./weather { gust_at, second }
+import ./weather { blowing, gust_at, second }
 
 // Any lower than this, in meters, the ground may snag the wire as it starts to buckle.
 const coiling_height = 0.5
@@ -112,9 +112,8 @@ pub fn advice_for(bout: Bout) -> Advice {
 
 // The wind's wear takes up to 1.5 s to mend after a gust, and easing off is no cure for it.
 fn is_slipping(bout: Bout) -> Bool {
-  is_windworn = [0, 3 * second / 2].any(ago => {
-    gust_at(bout.weather, bout.clock - ago)?.is_blowing() == true
-  })
+  is_windworn =
+    [0, 3 * second / 2].any(ago => { blowing(gust_at(bout.weather, bout.clock - ago)) is not none })
 
   is_overloaded = bout.tent.clamps.on_wire.any((_, clamp) => clamp.load > 1.0)
   bout.tent.clamps.grip() < 0.9 and (is_overloaded or not is_windworn)
@@ -122,7 +121,7 @@ fn is_slipping(bout: Bout) -> Bool {
 
 fn folding_advice(bout: Bout, a: Clamp, b: Clamp) -> Advice {
   // A gust flaps coils in and out of fitting, and the word to keep still mustn't come and go too.
-  is_blowing = bout.gust()?.is_blowing() == true
+  is_blowing = bout.blowing_gust() is not none
   is_narrow = bout.extent.width <= bout.bag.width
   if is_blowing and is_narrow and shape_of(bout.tent.wire, bout.extent) == :coils {
     return blown(bout)

@@ -7,7 +7,7 @@ import ./measure { Extent, is_inside, measure }
 import ./packing
 import ./tent { Tent, Way }
 import ./vector { Vector, across, up, zero }
-import ./weather { Gust, Weather, gust_at }
+import ./weather { Gust, Weather, blowing, gust_at }
 import ./wire { step_seconds }
 
 // A tent with fewer joules than this in it has opened.
@@ -67,6 +67,8 @@ pub fn Bout.gust(self) -> Gust? {
 
   if @is_packed { none } else { gust_at(@weather, @clock) }
 }
+
+pub fn Bout.blowing_gust(self) -> Gust? { blowing(@gust()) }
 
 pub fn Bout.play(edit self, move: Move) {
   // No move touches the wire itself. It only answers to forces, as time passes.

@@ -35,7 +35,7 @@ pub fn Lesson.caption(self) -> Str {
 // Lets some time pass, and returns the move to make now. The bout has to have begun with the
 // lesson.
 pub fn Lesson.next_move(edit self, bout: Bout, seconds: F64) -> Move? {
-  @is_waiting = bout.gust()?.is_blowing() == true and bout.tent.is_wound_up()
+  @is_waiting = bout.blowing_gust() is not none and bout.tent.is_wound_up()
   if @is_waiting { return none }
 
   @elapsed += seconds

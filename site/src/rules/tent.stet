@@ -5,7 +5,7 @@ import ./clamp { Pose }
 import ./clamps { Clamps, Color, hold_the_same_points, slipped_only }
 import ./hoop { Spot, is_clean_move, is_clean_trip, open_radius, segment_count, spots, wire_radius }
 import ./vector { Vector, across, limited, up, zero }
-import ./weather { Gust, Weather, gust_at }
+import ./weather { Gust, Weather, blowing, gust_at }
 import ./wind { Stance, sheltered_height }
 import ./wire { Push, Wire, step_seconds }
 
@@ -259,7 +259,7 @@ fn Tent.step(edit self, gust: Gust?) -> Color? {
   slipped = @clamps.drop_slipped()
   if @was_wound_up and @is_loose() {
     @burst_count += 1
-    @last_burst = if gust?.is_blowing() == true { :in_gust } else { :in_still_air }
+    @last_burst = if blowing(gust) is not none { :in_gust } else { :in_still_air }
   }
 
   @was_wound_up = not @is_loose() and energy > bursting_energy
@@ -274,8 +274,7 @@ fn Tent.buffeting(self, forecast: Gust?) -> (F64, List<Push>) {
 
   claim if @wire.stored_energy() <= 20.0 { result.0 == 0.0 }
 
-  gust = forecast else return (0.0, [])
-  if not gust.is_blowing() { return (0.0, []) }
+  gust = blowing(forecast) else return (0.0, [])
   shoves = wind.shoves(gust, @wire.hoop, @clamps.on_wire.size)
   if not @is_wound_up() { return (0.0, shoves) }
   (wind.wear_rate(gust.weather, @tightness(), @stance()) * gust.swell(), shoves)

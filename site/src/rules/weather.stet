@@ -37,6 +37,11 @@ pub fn gust_at(weather: Weather, clock: Int) -> Gust? {
   Gust { weather, bearing: since_first_warning / gust_period * 3 % 8, age }
 }
 
+// The same gust, unless it has only been announced.
+pub fn blowing(forecast: Gust?) -> Gust? {
+  if forecast is some(gust) and gust.is_blowing() { gust } else { none }
+}
+
 pub fn Gust.is_blowing(self) -> Bool { @age >= 0 }
 pub fn Gust.seconds(self) -> F64 { F64(@age) * step_seconds }
 pub fn Gust.seconds_left(self) -> F64 { F64(gust_length - @age) * step_seconds }

@@ -9,6 +9,11 @@ test "a gust swells and dies away within its two seconds" {
   expect swells == ["0.00", "0.00", "0.50", "1.00", "1.00", "0.50"]
 }
 
+test "a gust is blowing from its first step, and not while it's only announced" {
+  expect blowing(none) is none and blowing(gust_at(:gale, 3 * second - 1)) is none
+  expect blowing(gust_at(:gale, 3 * second)) == Gust { weather: :gale, bearing: 0, age: 0 }
+}
+
 test "each gust blows at more than a right angle to the last" (number: u32) {
   clock = (3 + 6 * Int(number)) * second
   this = gust_at(:breezy, clock) else panic("one is due")

@@ -1,23 +1,26 @@
 // What a patient friend would suggest next.
 import ./bout { Bout }
-import ./clamp { Clamp }
 import ./clamps { Color }
-import ./hoop { segment_count }
+import ./recipe { Fold }
 import ./shape { shape_of }
-import ./vector { up }
 import ./warning { is_risky_to_carry }
 import ./weather { blowing, gust_at, second }
 
-// Any lower than this, in meters, the ground may snag the wire as it starts to buckle.
-const coiling_height = 0.5
+// A tent is nearly small enough if neither reading is more than this many centimeters over.
+const near_miss = 15
 
 pub type Advice =
+  // These come before anything about the fold.
   | stand_back
-  | burst
   | burst_in_gust
+  | burst
+  | slipping
+  | too_wide
+  | too_thick
   | first_clamp
   | second_clamp
-  | two_clamps
+  // The tent doesn't fit yet. These follow the stages of a fold.
+  | extras_block_fold
   | bring_closer
   | too_low
   | wound_too_low
@@ -29,47 +32,46 @@ pub type Advice =
   | winding
   | rolled
   | not_level
-  | blown_open
-  | blown_at_risk
-  | extra_clamps
+  | extras_skew_coils
   | not_opposite
   | out_of_line
   | unsettled
+  // It doesn't fit, and a gust is to blame.
+  | blown_let_it_pass
+  | blown_keep_still
+  // It fits.
   | keep_still
   | carry
-  | slipping
-  | too_wide
-  | too_thick
 
 pub table words_for(advice: Advice) -> Str {
-  :stand_back     => "Stand back!"
-  :burst          => "It burst, with no gust blowing. Clamp it again at the white ring."
-  :burst_in_gust  => "It burst while a gust was blowing. Clamp it again at the white ring."
-  :first_clamp    => "Tap the wire at the white ring to clamp it. Or pull it, and feel it spring."
-  :second_clamp   => "Now clamp the far side, at the white ring."
-  :two_clamps     => "Release the extra clamps, and fold it with two that are opposite. Add more afterward."
-  :bring_closer   => "Drag one clamp slowly toward the other."
-  :too_low        => "It's too low to coil. Raise the tent to 60 cm before you twist."
-  :wound_too_low  => "It's too low to coil. Untwist it, raise the tent to 60 cm, and wind it again."
-  :unwinding      => "Give it a moment to unwind."
-  :keep_twisting  => "Twist a clamp, with the slider or the wheel. A full turn makes coils."
-  :ease_apart     => "The coils need some room. Ease the clamps a little apart."
-  :fine_tune      => "Nearly! Try clamps about 66 cm apart and level, with 360° of twist and no roll."
-  :too_much_twist => "There's too much twist. Take some off, until the clamps' twists add up to 360°."
-  :winding        => "Give it a moment to wind up."
-  :rolled         => "A clamp is rolled, which skews the coils. Roll it back to 0°."
-  :not_level      => "The clamps aren't level. Set them at the same height."
-  :blown_open     => "The gust is blowing the coils out of shape. Let it pass."
-  :blown_at_risk  => "The gust is blowing the coils out of shape. Keep still until the gust has passed."
-  :extra_clamps   => "The extra clamps are holding it out of shape. Release them, and let it settle."
-  :not_opposite   => "The clamps aren't opposite. Release one, and clamp the wire at the white ring."
-  :out_of_line    => "The clamps are out of line. Move one sideways, until they face each other."
-  :unsettled      => "This fold is off. If it won't settle, release all the clamps, let it open, and fold afresh."
-  :keep_still     => "It fits, but keep still until the gust has passed."
-  :carry          => "It fits! Take it by the middle, and ease it over to the bag. Slowly…"
-  :slipping       => "It's slipping! Ease off."
-  :too_wide       => "The bag won't take it. It's too wide."
-  :too_thick      => "The bag won't take it. It's too thick."
+  :stand_back        => "Stand back!"
+  :burst_in_gust     => "It burst while a gust was blowing. Clamp it again at the white ring."
+  :burst             => "It burst, with no gust blowing. Clamp it again at the white ring."
+  :slipping          => "It's slipping! Ease off."
+  :too_wide          => "The bag won't take it. It's too wide."
+  :too_thick         => "The bag won't take it. It's too thick."
+  :first_clamp       => "Tap the wire at the white ring to clamp it. Or pull it, and feel it spring."
+  :second_clamp      => "Now clamp the far side, at the white ring."
+  :extras_block_fold => "Release the extra clamps, and fold it with two that are opposite. Add more afterward."
+  :bring_closer      => "Drag one clamp slowly toward the other."
+  :too_low           => "It's too low to coil. Raise the tent to 60 cm before you twist."
+  :wound_too_low     => "It's too low to coil. Untwist it, raise the tent to 60 cm, and wind it again."
+  :unwinding         => "Give it a moment to unwind."
+  :keep_twisting     => "Twist a clamp, with the slider or the wheel. A full turn makes coils."
+  :ease_apart        => "The coils need some room. Ease the clamps a little apart."
+  :fine_tune         => "Nearly! Try clamps about 66 cm apart and level, with 360° of twist and no roll."
+  :too_much_twist    => "There's too much twist. Take some off, until the clamps' twists add up to 360°."
+  :winding           => "Give it a moment to wind up."
+  :rolled            => "A clamp is rolled, which skews the coils. Roll it back to 0°."
+  :not_level         => "The clamps aren't level. Set them at the same height."
+  :extras_skew_coils => "The extra clamps are holding it out of shape. Release them, and let it settle."
+  :not_opposite      => "The clamps aren't opposite. Release one, and clamp the wire at the white ring."
+  :out_of_line       => "The clamps are out of line. Move one sideways, until they face each other."
+  :unsettled         => "This fold is off. If it won't settle, release all the clamps, let it open, and fold afresh."
+  :blown_let_it_pass => "The gust is blowing the coils out of shape. Let it pass."
+  :blown_keep_still  => "The gust is blowing the coils out of shape. Keep still until the gust has passed."
+  :keep_still        => "It fits, but keep still until the gust has passed."
+  :carry             => "It fits! Take it by the middle, and ease it over to the bag. Slowly…"
 }
 
 pub fn advice_for(bout: Bout) -> Advice {
@@ -90,7 +92,8 @@ pub fn advice_for(bout: Bout) -> Advice {
   claim if result == :keep_twisting { bout.tent.clamps.on_wire.size == 2 }
 
   // A tent that fits can be held as low, and in as many clamps, as the wind calls for.
-  claim if result is :too_low | :wound_too_low | :two_clamps | :extra_clamps | :unsettled {
+  claim if result is :too_low | :wound_too_low | :extras_block_fold | :extras_skew_coils
+      | :unsettled {
     not bout.bag.accepts(bout.extent)
   }
 
@@ -105,7 +108,7 @@ pub fn advice_for(bout: Bout) -> Advice {
   match Color.all.filter_map(color => bout.tent.clamps.on_wire.get(color)) {
     [] => :first_clamp
     [_] => :second_clamp
-    [a, b, ..] if not bout.bag.accepts(bout.extent) => folding_advice(bout, a, b)
+    [a, b, ..] if not bout.bag.accepts(bout.extent) => folding_advice(bout, Fold(bout.tent, a, b))
     else => if is_risky_to_carry(bout) { :keep_still } else { :carry }
   }
 }
@@ -119,74 +122,81 @@ fn is_slipping(bout: Bout) -> Bool {
   bout.tent.clamps.grip() < 0.9 and (is_overloaded or not is_windworn)
 }
 
-fn folding_advice(bout: Bout, a: Clamp, b: Clamp) -> Advice {
-  // A gust flaps coils in and out of fitting, and the word to keep still mustn't come and go too.
-  is_blowing = bout.blowing_gust() is not none
-  is_narrow = bout.extent.width <= bout.bag.width
-  if is_blowing and is_narrow and shape_of(bout.tent.wire, bout.extent) == :coils {
-    return blown(bout)
+// The advice is about the first stage of the fold that isn't done. But a gust takes the blame if
+// the player has kept to the recipe, since nothing can settle in it. It also takes the blame for
+// coils that it flaps in and out of fitting, or the word to keep still would come and go too.
+fn folding_advice(bout: Bout, fold: Fold) -> Advice {
+  next_step = recipe_advice(bout, fold)
+  if bout.blowing_gust() is not none and (next_step is none or are_coils_only_too_thick(bout)) {
+    return if is_risky_to_carry(bout) { :blown_keep_still } else { :blown_let_it_pass }
   }
 
-  between = b.goal.position - a.goal.position
-  gap = between.length()
+  next_step else settling_advice(fold)
+}
 
-  // The clamps face each other, so twists of the same sign add up.
-  twist = (a.goal.twist + b.goal.twist).abs().to_degrees()
-  has_extras = bout.tent.clamps.on_wire.size > 2
-  is_opposite = (a.spot - b.spot).abs() == segment_count / 2
-  if has_extras and (twist < 350.0 or not is_opposite) { return :two_clamps }
-  if gap > 0.9 { return :bring_closer }
+fn are_coils_only_too_thick(bout: Bout) -> Bool {
+  bout.extent.width <= bout.bag.width and shape_of(bout.tent.wire, bout.extent) == :coils
+}
 
-  // Height isn't to blame unless the clamps are opposite. Nor once the wire has buckled the right
-  // way, so a tent that was lowered for a gust can be wound on.
-  is_grounded = is_opposite
-    and bout.tent.height() < coiling_height
-    and (twist < 150.0 or is_snagged(bout, a, b))
-  if twist < 350.0 {
-    if is_grounded {
-      return if twist < 5.0 { :too_low } else { :wound_too_low }
-    }
-
-    // A tangle comes straight back unless the wire gets to unwind.
-    is_unwinding = (a.pose.twist + b.pose.twist).abs().to_degrees() > twist + 30.0
-    return if is_unwinding { :unwinding } else { :keep_twisting }
+// The stages are to clamp, squeeze, twist, tune and square up, and each needs those before it. This
+// is none once they're all done, and the fold has only to settle.
+fn recipe_advice(bout: Bout, fold: Fold) -> Advice? {
+  // Clamp. Extra clamps stop the wire from buckling, so they may only stay on an opposite pair
+  // that's already wound.
+  if fold.has_extra_clamps() and (fold.is_underwound() or not fold.is_opposite()) {
+    return :extras_block_fold
   }
 
-  // The recipe is met from 62 to 70 cm, and from 350° to 385°.
-  (is_too_far, is_overwound) = (gap > 0.7, twist > 385.0)
-  if gap < 0.62 and not is_overwound { return :ease_apart }
-  if (is_too_far or is_overwound) and is_near_miss(bout) { return :fine_tune }
-  if is_overwound { return :too_much_twist }
-  if [a, b].any(clamp => (clamp.goal.twist - clamp.pose.twist).abs() > 0.1) { return :winding }
-  if is_grounded { return :wound_too_low }
-  if [a, b].any(clamp => clamp.goal.roll.abs().to_degrees() > 4.0) { return :rolled }
-  if between.y.abs() > 0.08 { return :not_level }
-  if is_too_far { return :bring_closer }
-  if is_blowing { return blown(bout) }
-  if has_extras { return :extra_clamps }
-  if not is_opposite { return :not_opposite }
+  // Squeeze. This is only to make slack, and the exact gap can wait until there are coils.
+  if fold.is_too_taut_to_twist() { return :bring_closer }
 
-  // Clamps that took hold of a tilted hoop face up and down, and no move sideways will mend that.
-  is_square = [a, b].all(clamp => clamp.outward.y.abs() < 0.1)
-  if is_square and between.dot(up.cross(a.outward)).abs() > 0.1 { return :out_of_line }
+  // Twist. A tent that's too low would tangle, so it's raised first.
+  if fold.is_underwound() { return height_advice(fold) else twisting_advice(fold) }
 
-  // There's no telling what's off, but a fresh fold works whatever it is.
-  :unsettled
+  // Tune, and then square up. Only a fold that's tuned and fully wound is blamed on its height,
+  // since the cure is to undo it. But no squaring up would free one that has snagged.
+  tuning_advice(bout, fold) else height_advice(fold) else squaring_advice(fold)
 }
 
-fn blown(bout: Bout) -> Advice {
-  if is_risky_to_carry(bout) { :blown_at_risk } else { :blown_open }
+fn height_advice(fold: Fold) -> Advice? {
+  if not fold.is_too_low() { return none }
+  if fold.is_untwisted() { :too_low } else { :wound_too_low }
 }
 
-// Wire that buckles against the ground leaves a loop half a meter out beyond one of the clamps.
-fn is_snagged(bout: Bout, a: Clamp, b: Clamp) -> Bool {
-  between = b.pose.position - a.pose.position
-  bout.tent.wire.hoop.joints.any(joint => {
-    along = (joint - a.pose.position).dot(between.normalize_or_zero())
-    along < -0.3 or along > between.length() + 0.3
-  })
+// A tangle comes straight back unless the wire gets to unwind.
+fn twisting_advice(fold: Fold) -> Advice {
+  if fold.is_still_unwinding() { :unwinding } else { :keep_twisting }
+}
+
+// Too much twist outranks too small a gap. A near miss gets the whole recipe at once, since any
+// small thing may be what's off. Nothing else can be judged until the wire has caught up.
+fn tuning_advice(bout: Bout, fold: Fold) -> Advice? {
+  if fold.is_overwound() {
+    return if is_near_miss(bout) { :fine_tune } else { :too_much_twist }
+  }
+
+  if fold.is_too_close() { return :ease_apart }
+  if fold.is_too_far_apart() and is_near_miss(bout) { return :fine_tune }
+  if fold.is_still_winding() { :winding } else { none }
 }
 
 fn is_near_miss(bout: Bout) -> Bool {
-  bout.extent.width <= bout.bag.width + 15 and bout.extent.thickness <= bout.bag.thickness + 15
+  bout.extent.width <= bout.bag.width + near_miss
+    and bout.extent.thickness <= bout.bag.thickness + near_miss
+}
+
+// The last of the gap is closed last, since leveling the clamps shortens it too.
+fn squaring_advice(fold: Fold) -> Advice? {
+  if fold.is_rolled() { return :rolled }
+  if fold.is_sloping() { return :not_level }
+  if fold.is_too_far_apart() { :bring_closer } else { none }
+}
+
+// The sliders and the gap are right, so what's left is how the wire is held. Extra clamps are the
+// least trouble to take off, and only opposite clamps can be in line. If it's none of these there's
+// no telling what's off, but a fresh fold works whatever it is.
+fn settling_advice(fold: Fold) -> Advice {
+  if fold.has_extra_clamps() { return :extras_skew_coils }
+  if not fold.is_opposite() { return :not_opposite }
+  if fold.is_out_of_line() { :out_of_line } else { :unsettled }
 }

@@ -96,7 +96,7 @@ test "the recipe is given time to work, and extra clamps that stop it are pointe
   for spot in [12, 36] { bout.play(:clamp(spot)) }
   bout.play(:aim(:blue, blue_pose()))
   expect advice_for(bout) == :winding
-  expect wait(edit bout, 2.1) == [] and advice_for(bout) == :extra_clamps
+  expect wait(edit bout, 2.1) == [] and advice_for(bout) == :extras_skew_coils
   for color in [Color.violet, :white] { bout.play(:release(color)) }
   expect advice_for(bout) == :unsettled
   expect wait(edit bout, 2.1) == [] and advice_for(bout) == :carry

@@ -68,7 +68,7 @@ fn obey(edit bout: Bout, advice: Advice) {
       bout.play(:release(held(bout, 1).0))
       wait(edit bout, 2.0)
     }
-    :two_clamps | :extra_clamps => while bout.tent.clamps.on_wire.size > 2 {
+    :extras_block_fold | :extras_skew_coils => while bout.tent.clamps.on_wire.size > 2 {
       bout.play(:release(held(bout, 2).0))
     }
     :unsettled => {
@@ -78,7 +78,7 @@ fn obey(edit bout: Bout, advice: Advice) {
       wait(edit bout, 3.0)
     }
     :stand_back | :winding | :unwinding | :slipping => {}
-    :blown_open | :blown_at_risk | :keep_still | :carry => {}
+    :blown_let_it_pass | :blown_keep_still | :keep_still | :carry => {}
     :too_wide | :too_thick => panic("the tent is never carried to the bag")
   }
 }

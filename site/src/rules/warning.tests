@@ -132,6 +132,6 @@ test "no coils that fit before a gust are told to change their fold during it" {
   expect bout.bag.accepts(bout.extent)
   while bout.seconds() < 11.0 {
     expect wait(edit bout, one_frame) == []
-    expect [Advice.carry, :keep_still, :blown_open, :blown_at_risk].has(advice_for(bout))
+    expect [Advice.carry, :keep_still, :blown_let_it_pass, :blown_keep_still].has(advice_for(bout))
   }
 }

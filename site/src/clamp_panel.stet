@@ -5,7 +5,8 @@ import icons { Icon }
 import ./picture/clamp_art { paint_of }
 import ./rules/clamp { Pose }
 import ./rules/clamps { Color }
-import ./rules/tent { highest_reach, most_turn }
+import ./rules/reach { highest_reach }
+import ./rules/tent { most_turn }
 import ./rules/vector { vector }
 import ./rules/wind { sheltered_height }
 import ./session

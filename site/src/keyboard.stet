@@ -1,7 +1,7 @@
 // The keys, which can do all that the pointer can, except pull the wire by hand.
 import widgets/shortcuts { Command }
 
-import ./rules/tent { Way }
+import ./rules/mark { Way }
 import ./rules/vector { Vector, up }
 import ./session
 import ./viewpoint

@@ -3,9 +3,10 @@ import ./bag { Bag }
 import ./clamp { Pose }
 import ./clamps { Color, hold_the_same_points, slipped_only }
 import ./hoop { Spot, is_clean_move, is_clean_trip }
+import ./mark { Way }
 import ./measure { Extent, is_inside, measure }
 import ./packing
-import ./tent { Tent, Way }
+import ./tent { Tent }
 import ./vector { Vector, across, up, zero }
 import ./weather { Gust, Weather, blowing, gust_at }
 import ./wire { step_seconds }

@@ -3,18 +3,15 @@ import math { tau }
 
 import ./clamp { Pose }
 import ./clamps { Clamps, Color, hold_the_same_points, slipped_only }
-import ./hoop { Spot, is_clean_move, is_clean_trip, open_radius, segment_count, spots, wire_radius }
-import ./vector { Vector, across, limited, up, zero }
+import ./hand { Hand }
+import ./hoop { Spot, is_clean_move, is_clean_trip }
+import ./mark { Mark, Way }
+import ./reach { within_reach, working_height }
+import ./unfurling
+import ./vector { Vector, across, up, zero }
 import ./weather { Gust, Weather, blowing, gust_at }
 import ./wind { Stance, sheltered_height }
 import ./wire { Push, Wire, step_seconds }
-
-// Clamps lift the tent to this height, where it has room to buckle.
-const working_height = 0.6
-
-// Nothing can be taken higher than this, or further from the middle of the pitch.
-pub const highest_reach = 1.5
-const furthest_reach = 3.2
 
 // A clamp rolls or twists this far each way, in radians.
 pub const most_turn = 1.25 * tau
@@ -25,26 +22,13 @@ const bursting_energy = 20.0
 // Three coils hold this many.
 const coiled_energy = 57.0
 
-// A loose tent that's still wound up after this many seconds is pushed open harder and harder.
-const patience = 0.3
-
-const hand_stiffness = 300.0
-const hand_damping = 10.0
-const hand_strength = 45.0
-
-// A bare hand pulls one point along, and lets it swivel.
-pub data Hand { spot: Spot, goal: Vector }
-
-pub type Way = onward | back
-
 pub type Burst = in_gust | in_still_air
 
 pub type Tent {
   pub readonly wire: Wire,
   pub readonly clamps: Clamps,
   pub readonly hand: Hand?,
-  // Where the player has moved the mark to, since the last clamp went on.
-  chosen_spot: Spot? = none,
+  mark: Mark = Mark(),
   // How long it has stayed wound up, though it's free to open.
   seconds_stuck: F64 = 0.0,
   was_wound_up: Bool = false,
@@ -71,7 +55,7 @@ pub fn Tent.clamp(edit self, spot: Spot) -> Color? {
   hoist_left = @clamps.on_wire.values().first()?.hoist_left else 0.0
   color = try @clamps.attach(@wire, spot)
   @clamps.hoist(color, hoist_left)
-  @chosen_spot = none
+  @mark = Mark()
   @last_burst = none
   if @clamps.on_wire.size == 2 { @begin_fold() }
   color
@@ -89,32 +73,14 @@ fn Tent.begin_fold(edit self) {
   }
 }
 
-// The place for another clamp. Unless the player has chosen one, it's the side away from the bag,
-// and then as far as can be from the others.
-pub fn Tent.suggested_spot(self) -> Spot {
-  if @chosen_spot is some(chosen) { return chosen }
-  taken = @clamps.on_wire.values().map(clamp => clamp.spot)
-  if taken.is_empty() { return spots.min_by(spot => @wire.hoop.point(spot).x) else 0 }
-  spots.max_by(spot => taken.map(other => spots_between(spot, other)).min() else 0) else 0
-}
+pub fn Tent.suggested_spot(self) -> Spot { @mark.spot(@wire.hoop, @clamps) }
 
 // Only the first two clamps have their places marked unasked, since two are enough to fold it.
 pub fn Tent.marked_spot(self) -> Spot? {
-  if @is_loose() { @suggested_spot() } else { @chosen_spot }
+  if @is_loose() { @suggested_spot() } else { @mark.chosen }
 }
 
-// Moves the mark along the wire, to the next point that's free.
-pub fn Tent.move_mark(edit self, way: Way) {
-  var spot = @suggested_spot()
-  for _ in 0..segment_count {
-    spot = if way == :onward { hoop.next(spot) } else { hoop.previous(spot) }
-    if not @clamps.holds(spot) { break }
-  }
-
-  @chosen_spot = spot
-}
-
-fn spots_between(a: Spot, b: Spot) -> Int { min((a - b).abs(), segment_count - (a - b).abs()) }
+pub fn Tent.move_mark(edit self, way: Way) { @mark.move(way, @wire.hoop, @clamps) }
 
 pub fn Tent.release(edit self, color: Color) {
   claim clamps.released_only(color, old @clamps, @clamps)
@@ -200,12 +166,6 @@ pub fn Tent.stance(self) -> Stance {
   Stance { speed: travel.length() / step_seconds, clamp_count, height }
 }
 
-// A clamp can go on wire that's out of reach. It may then stay that far out, but go no further.
-fn within_reach(point: Vector, from: Vector = up) -> Vector {
-  limited(across(point, up), max(furthest_reach, across(from, up).length()))
-    + up * point.y.clamp(min(wire_radius, from.y), max(highest_reach, from.y))
-}
-
 // Returns the clamps that slipped off. The clock is the bout's, before the first of these steps.
 pub fn Tent.advance(
   edit self,
@@ -253,7 +213,7 @@ fn Tent.step(edit self, gust: Gust?) -> Color? {
   (wear, shoves) = @buffeting(gust)
   var pushes = @clamps.step(@wire, energy, wear)
   if @hand is some(hand) { pushes.push(hand.push(@wire)) }
-  if is_free { pushes += unfurling(@wire, @seconds_stuck) }
+  if is_free { pushes += unfurling.pushes(@wire, @seconds_stuck) }
   pushes += shoves
   @wire.step(pushes)
   slipped = @clamps.drop_slipped()
@@ -278,37 +238,4 @@ fn Tent.buffeting(self, forecast: Gust?) -> (F64, List<Push>) {
   shoves = wind.shoves(gust, @wire.hoop, @clamps.on_wire.size)
   if not @is_wound_up() { return (0.0, shoves) }
   (wind.wear_rate(gust.weather, @tightness(), @stance()) * gust.swell(), shoves)
-}
-
-fn Hand.push(self, wire: Wire) -> Push {
-  pull = limited((@goal - wire.hoop.point(@spot)) * hand_stiffness, hand_strength)
-  Push { spot: @spot, force: pull - wire.velocity(@spot) * hand_damping }
-}
-
-// Coils can rest on each other just so, and stay shut. So once they're let go, the bunched skin
-// pushes apart points that are some way round from each other. And the pitch is a shallow dish,
-// which a tent that has leapt away slides back into.
-fn unfurling(wire: Wire, seconds_stuck: F64) -> List<Push> {
-  strength = (1.0 + 60.0 * (seconds_stuck - patience)).clamp(1.0, 30.0)
-  reach = puff_reach(seconds_stuck.to_int_clamped() % 3)
-  stray = across(wire.hoop.center(), up)
-  homeward = limited(limited(stray, 0.1) - stray, 0.5) * 0.2
-  List.filled_by(segment_count, spot => {
-    here = wire.hoop.point(spot)
-    ahead = wire.hoop.point((spot + reach) % segment_count)
-    behind = wire.hoop.point((spot + segment_count - reach) % segment_count)
-    Push { spot, force: (puff(here - ahead) + puff(here - behind)) * strength + homeward }
-  })
-}
-
-// How many segments apart those points are. Any one steady push holds some tangle shut, so a stuck
-// tent gets different ones in turn.
-table puff_reach(second: Int) -> Int {
-  0    => segment_count / 4
-  1    => segment_count / 3
-  else => segment_count / 2
-}
-
-fn puff(gap: Vector) -> Vector {
-  gap.normalize_or_zero() * max(0.0, open_radius - gap.length())
 }

@@ -3,6 +3,7 @@ import random
 import ./helpers {
   expect_sound, folded_tent, linking_number, posed, tightest_curl, turned_anyhow, watch, wrench,
 }
+import ./hoop { spots }
 import ./vector { vector }
 
 test "a point takes one clamp, and there are four" {
@@ -11,29 +12,6 @@ test "a point takes one clamp, and there are four" {
     == [some(:red), none, some(:blue), some(:violet), some(:white), none]
   tent.release(:blue)
   expect tent.clamp(40) == :blue
-}
-
-test "the suggested spots are opposite each other, and then in between" {
-  var tent = Tent()
-  for spot in [24, 0] {
-    expect tent.marked_spot() == spot
-    _ = tent.clamp(spot)
-  }
-
-  expect tent.marked_spot() is none and tent.suggested_spot() % 24 == 12
-}
-
-test "the mark can be moved to every free point, and is forgotten once a clamp goes on" {
-  var tent = Tent(), visited = List<Spot>()
-  for spot in [0, 1, 47] { _ = tent.clamp(spot) }
-  way = each(Way.onward, Way.back)
-  for _ in 0..45 {
-    tent.move_mark(way)
-    visited.push(tent.marked_spot() else panic("it has been moved"))
-  }
-
-  expect visited.sorted() == spots[2..47]
-  expect tent.clamp(tent.suggested_spot()) == :white and tent.marked_spot() is none
 }
 
 test "a released point springs away, and the other clamp's point stays put" {

@@ -2,6 +2,7 @@
 import math { tau }
 
 import ./hoop { Hoop, segment_count }
+import ./reach { working_height }
 import ./vector { across, up }
 import ./weather { Gust, Weather }
 import ./wire { Push }
@@ -33,13 +34,13 @@ pub data Stance { speed: F64, clamp_count: Int, height: F64 }
 
 pub type Defense = stand_still | hold_low | four_clamps
 
-// It's 0 if the defense is in full use, and 1 at 1 m/s, at 60 cm or in two clamps.
+// It's 0 if the defense is in full use, and 1 at 1 m/s, at the working height or in two clamps.
 pub fn Stance.lack_of(self, defense: Defense) -> F64 {
   claim if defense == :four_clamps and @clamp_count == 4 { result == 0.0 }
 
   match defense {
     :stand_still => @speed
-    :hold_low => max(0.0, @height - sheltered_height) / (0.6 - sheltered_height)
+    :hold_low => max(0.0, @height - sheltered_height) / (working_height - sheltered_height)
     :four_clamps => F64(4 - @clamp_count) / 2.0
   }
 }

@@ -55,6 +55,6 @@ view Tally() {
   <dl class="tally">
     <div><dt>"Time"</dt><dd>"{session.bout.seconds().to_fixed(1)} s"</dd></div>
     <div><dt>"Wound up"</dt><dd>"{session.bout.tent.wire.stored_energy().to_fixed(0)} J"</dd></div>
-    <div class="bursts"><dt>"Bursts"</dt><dd>"{session.bout.tent.burst_count}"</dd></div>
+    <div class="bursts"><dt>"Bursts"</dt><dd>"{session.bout.tent.bursts.count}"</dd></div>
   </dl>
 }

@@ -137,9 +137,9 @@ fn wrestle(seconds: F64) {
   steps = @steps_owed.round()
   @steps_owed -= steps
 
-  bursts_before = @bout.tent.burst_count
+  bursts_before = @bout.tent.bursts.count
   slipped = @bout.advance(steps.to_int_clamped())
-  if @bout.tent.burst_count > bursts_before {
+  if @bout.tent.bursts.count > bursts_before {
     fanfare.mark(:burst, @bout.tent.wire.hoop.center())
   } else if not slipped.is_empty() {
     fanfare.mark(:slip, @bout.tent.wire.hoop.center())

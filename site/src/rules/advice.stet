@@ -98,8 +98,8 @@ pub fn advice_for(bout: Bout) -> Advice {
   }
 
   if bout.is_leaping { return :stand_back }
-  if bout.tent.last_burst == :in_gust { return :burst_in_gust }
-  if bout.tent.last_burst == :in_still_air { return :burst }
+  if bout.tent.bursts.last == :in_gust { return :burst_in_gust }
+  if bout.tent.bursts.last == :in_still_air { return :burst }
   if is_slipping(bout) { return :slipping }
   if bout.is_at_bag() and bout.extent.width > bout.bag.width { return :too_wide }
   if bout.is_at_bag() and bout.extent.thickness > bout.bag.thickness { return :too_thick }

@@ -1,6 +1,7 @@
 import ./helpers { add_clamps, folded_bout, one_frame, posed, run_until, wait, watch }
 import ./scorecard { Scorecard }
 import ./vector { vector }
+import ./wind { stance_of }
 
 fn ease_to_bag(edit bout: Bout) {
   for _ in 0..40 {
@@ -228,7 +229,7 @@ test "clamps that go on during a hoist go along with it" {
 
   run_until(edit bout, 10.0)
   expect bout.tent.clamps.on_wire.size == 4 and bout.extent.thickness <= 20
-  expect bout.tent.stance().height.is_near(0.25, 0.02)
+  expect stance_of(bout.tent.clamps).height.is_near(0.25, 0.02)
 }
 
 test "a hoist moves every clamp alike, and only the way that it's asked" (
@@ -277,7 +278,7 @@ test "swapping on every frame changes nothing about a gust, or the burst that it
     expect swapped.tent == steady.tent and swapped.gust() == steady.gust()
   }
 
-  expect swapped.tent.burst_count == 1 and swapped.seconds().is_near(12.0, 1e-9)
+  expect swapped.tent.bursts.count == 1 and swapped.seconds().is_near(12.0, 1e-9)
 }
 
 test "an unzipped tent leaps on through a swap, which comes before its bout has begun" {

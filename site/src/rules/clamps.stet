@@ -16,6 +16,9 @@ pub fn Clamps.new() -> Clamps { Clamps {} }
 
 pub fn Clamps.holds(self, spot: Spot) -> Bool { @on_wire.any((_, clamp) => clamp.spot == spot) }
 
+// It takes two clamps to hold the tent in any shape.
+pub fn Clamps.are_too_few(self) -> Bool { @on_wire.size < 2 }
+
 // The point that a clamp holds, or none if it's off the wire.
 pub spec fn Clamps.spot_of(self, color: Color) -> Spot? { @on_wire.get(color)?.spot }
 

@@ -165,7 +165,7 @@ test "following the coach coils a tent that got extra clamps at any stage of the
   wind_to(edit bout, degrees)
   add_clamps(edit bout, each(1, 2))
   heard = follow(edit bout)
-  expect heard.has(:carry) and bout.tent.burst_count == 0
+  expect heard.has(:carry) and bout.tent.bursts.count == 0
 }
 
 // One thing that a player might do to a tent, wisely or not.

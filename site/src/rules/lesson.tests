@@ -2,6 +2,7 @@ import ./bag { Bag }
 import ./helpers { one_frame, wait }
 import ./shape { Shape, shape_of }
 import ./weather { Weather }
+import ./wind { stance_of }
 
 test "the lesson makes each shape that it names, and packs every bag" {
   set_time_limit(2m)
@@ -31,7 +32,7 @@ test "in the wind, the lesson uses and names each defense, and packs every bag" 
     ends_as[lesson.part] = shape_of(bout.tent.wire, bout.extent)
     captions.add(lesson.caption())
     if bout.gust() is some(gust) and gust.swell() == 1.0 and bout.tent.tightness() > 0.5 {
-      expect bout.tent.stance().speed < 0.05
+      expect stance_of(bout.tent.clamps).speed < 0.05
     }
   }
 

@@ -1,40 +1,31 @@
 // The wire, together with everything that holds it.
 import math { tau }
 
+import ./bursts { Bursts }
 import ./clamp { Pose }
 import ./clamps { Clamps, Color, hold_the_same_points, slipped_only }
 import ./hand { Hand }
 import ./hoop { Spot, is_clean_move, is_clean_trip }
 import ./mark { Mark, Way }
 import ./reach { within_reach, working_height }
+import ./strain { hold_of, is_strained, tightness_at }
 import ./unfurling
-import ./vector { Vector, across, up, zero }
-import ./weather { Gust, Weather, blowing, gust_at }
-import ./wind { Stance, sheltered_height }
-import ./wire { Push, Wire, step_seconds }
+import ./vector { Vector, across, up }
+import ./weather { Gust, Weather, gust_at }
+import ./wind { Buffeting, sheltered_height }
+import ./wire { Wire, step_seconds }
 
 // A clamp rolls or twists this far each way, in radians.
 pub const most_turn = 1.25 * tau
-
-// A tent that's let go with more joules than this in it bursts, and doesn't just flop.
-const bursting_energy = 20.0
-
-// Three coils hold this many.
-const coiled_energy = 57.0
-
-pub type Burst = in_gust | in_still_air
 
 pub type Tent {
   pub readonly wire: Wire,
   pub readonly clamps: Clamps,
   pub readonly hand: Hand?,
   mark: Mark = Mark(),
-  // How long it has stayed wound up, though it's free to open.
+  // How long it has stayed strained, though it's free to open.
   seconds_stuck: F64 = 0.0,
-  was_wound_up: Bool = false,
-  pub readonly burst_count: Int = 0,
-  // The burst that there's been since a clamp last went on.
-  pub readonly last_burst: Burst? = none,
+  pub readonly bursts: Bursts = Bursts(),
 }
 
 pub fn Tent.new() -> Tent { Tent { wire: Wire.open(), clamps: Clamps(), hand: none } }
@@ -56,7 +47,7 @@ pub fn Tent.clamp(edit self, spot: Spot) -> Color? {
   color = try @clamps.attach(@wire, spot)
   @clamps.hoist(color, hoist_left)
   @mark = Mark()
-  @last_burst = none
+  @bursts.forget_last()
   if @clamps.on_wire.size == 2 { @begin_fold() }
   color
 }
@@ -141,30 +132,9 @@ pub fn Tent.pull(edit self, spot: Spot, goal: Vector) {
 
 pub fn Tent.let_go(edit self) { @hand = none }
 
-// It takes two clamps to hold the tent in any shape.
-pub fn Tent.is_loose(self) -> Bool { @clamps.on_wire.size < 2 }
-
-pub fn Tent.is_wound_up(self) -> Bool {
-  not @is_loose() and @wire.stored_energy() > bursting_energy
-}
-
-// It's 0 for a tent that's only just wound up, and 1 for three coils.
-pub fn Tent.tightness(self) -> F64 {
-  (@wire.stored_energy() - bursting_energy) / (coiled_energy - bursting_energy)
-}
-
-pub fn Tent.stance(self) -> Stance {
-  claim result.clamp_count == @clamps.on_wire.size
-
-  clamp_count = @clamps.on_wire.size
-  var travel = zero, height = 0.0
-  for _, clamp in @clamps.on_wire {
-    travel += across(clamp.travel(), up) / F64(clamp_count)
-    height += clamp.pose.position.y / F64(clamp_count)
-  }
-
-  Stance { speed: travel.length() / step_seconds, clamp_count, height }
-}
+pub fn Tent.is_loose(self) -> Bool { @clamps.are_too_few() }
+pub fn Tent.is_wound_up(self) -> Bool { hold_of(@clamps, @wire.stored_energy()) == :wound_up }
+pub fn Tent.tightness(self) -> F64 { tightness_at(@wire.stored_energy()) }
 
 // Returns the clamps that slipped off. The clock is the bout's, before the first of these steps.
 pub fn Tent.advance(
@@ -203,39 +173,21 @@ fn Tent.step(edit self, gust: Gust?) -> Color? {
     every color: Color { clamps.is_pushed((old @clamps).spot_of(color), given) }
   }
 
-  claim before Tent.buffeting(_, given) { given == gust }
+  claim before wind.buffeting(given, blown) { given == gust and identical(blown, old @wire) }
 
+  // The energy is slow to add up, so the whole step goes by what it was at the start.
   energy = @wire.stored_energy()
   is_free = @hand is none and @is_loose()
-  is_stuck = is_free and energy > bursting_energy
+  is_stuck = is_free and is_strained(energy)
   @seconds_stuck = if is_stuck { @seconds_stuck + step_seconds } else { 0.0 }
 
-  (wear, shoves) = @buffeting(gust)
+  Buffeting { wear, shoves } = wind.buffeting(gust, @wire, @clamps, energy)
   var pushes = @clamps.step(@wire, energy, wear)
   if @hand is some(hand) { pushes.push(hand.push(@wire)) }
   if is_free { pushes += unfurling.pushes(@wire, @seconds_stuck) }
   pushes += shoves
   @wire.step(pushes)
   slipped = @clamps.drop_slipped()
-  if @was_wound_up and @is_loose() {
-    @burst_count += 1
-    @last_burst = if blowing(gust) is not none { :in_gust } else { :in_still_air }
-  }
-
-  @was_wound_up = not @is_loose() and energy > bursting_energy
+  @bursts.watch(hold_of(@clamps, energy), gust)
   slipped
-}
-
-// What the wind does just now, to the grip and to the wire.
-fn Tent.buffeting(self, forecast: Gust?) -> (F64, List<Push>) {
-  claim if not (forecast is some(gust) and gust.is_blowing()) {
-    result.0 == 0.0 and result.1.is_empty()
-  }
-
-  claim if @wire.stored_energy() <= 20.0 { result.0 == 0.0 }
-
-  gust = blowing(forecast) else return (0.0, [])
-  shoves = wind.shoves(gust, @wire.hoop, @clamps.on_wire.size)
-  if not @is_wound_up() { return (0.0, shoves) }
-  (wind.wear_rate(gust.weather, @tightness(), @stance()) * gust.swell(), shoves)
 }

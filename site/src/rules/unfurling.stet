@@ -3,7 +3,7 @@ import ./hoop { open_radius, segment_count }
 import ./vector { Vector, across, limited, up }
 import ./wire { Push, Wire }
 
-// A loose tent that's still wound up after this many seconds is pushed open harder and harder.
+// A loose tent that's still strained after this many seconds is pushed open harder and harder.
 const patience = 0.3
 
 // Coils can rest on each other just so, and stay shut. So once they're let go, the bunched skin

@@ -2,7 +2,7 @@
 import ./bout { Bout }
 import ./tent { Tent }
 import ./weather { Gust }
-import ./wind { Defense, Stance }
+import ./wind { Defense, Stance, stance_of }
 
 // The tent is at risk if a gust would leave it with less grip than this.
 const safe_grip = 0.2
@@ -49,7 +49,7 @@ pub fn is_risky_to_carry(bout: Bout) -> Bool {
 }
 
 // A tent that's on its way down is as good as lowered.
-fn aimed_stance(tent: Tent) -> Stance { Stance { ..tent.stance(), height: tent.height() } }
+fn aimed_stance(tent: Tent) -> Stance { Stance { ..stance_of(tent.clamps), height: tent.height() } }
 
 fn is_at_risk(tent: Tent, gust: Gust, stance: Stance) -> Bool {
   if not tent.is_wound_up() { return false }

@@ -62,7 +62,7 @@ test "after a burst the coach says whether a gust was blowing, until a clamp goe
   wait(edit bout, 1.4)
   expect advice_for(bout) == if is_in_gust { :burst_in_gust } else { :burst }
   bout.play(:clamp(24))
-  expect advice_for(bout) == :second_clamp and bout.tent.burst_count == 1
+  expect advice_for(bout) == :second_clamp and bout.tent.bursts.count == 1
 }
 
 // The coils at 8.8 s, just before a gust.

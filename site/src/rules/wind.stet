@@ -1,11 +1,13 @@
 // What a gust does to the tent: it shoves the wire, and wears down the grip.
 import math { tau }
 
+import ./clamps { Clamps }
 import ./hoop { Hoop, segment_count }
 import ./reach { working_height }
-import ./vector { across, up }
-import ./weather { Gust, Weather }
-import ./wire { Push }
+import ./strain { hold_of, tightness_at }
+import ./vector { across, up, zero }
+import ./weather { Gust, Weather, blowing }
+import ./wire { Push, Wire, step_seconds }
 
 // The wear is the share of the grip that three coils lose each second, with every defense in use.
 // A whole gust counts as 1.75 s. So with one defense too few they'd lose 1.7 grips, and otherwise
@@ -32,6 +34,19 @@ pub const sheltered_height = 0.25
 // How the tent is held. The speed is over the ground, in meters a second.
 pub data Stance { speed: F64, clamp_count: Int, height: F64 }
 
+pub fn stance_of(clamps: Clamps) -> Stance {
+  claim result.clamp_count == clamps.on_wire.size
+
+  clamp_count = clamps.on_wire.size
+  var travel = zero, height = 0.0
+  for _, clamp in clamps.on_wire {
+    travel += across(clamp.travel(), up) / F64(clamp_count)
+    height += clamp.pose.position.y / F64(clamp_count)
+  }
+
+  Stance { speed: travel.length() / step_seconds, clamp_count, height }
+}
+
 pub type Defense = stand_still | hold_low | four_clamps
 
 // It's 0 if the defense is in full use, and 1 at 1 m/s, at the working height or in two clamps.
@@ -53,8 +68,26 @@ pub fn wear_rate(weather: Weather, tightness: F64, stance: Stance) -> F64 {
   rate
 }
 
+// What the wind does just now, to the grip and to the wire. The wear is in grips a second.
+pub data Buffeting { wear: F64 = 0.0, shoves: List<Push> = [] }
+
+pub fn buffeting(forecast: Gust?, wire: Wire, clamps: Clamps, energy: F64) -> Buffeting {
+  proved require identical(energy, wire.stored_energy())
+  claim if not (forecast is some(gust) and gust.is_blowing()) {
+    result.wear == 0.0 and result.shoves.is_empty()
+  }
+
+  claim if wire.stored_energy() <= 20.0 { result.wear == 0.0 }
+
+  gust = blowing(forecast) else return Buffeting {}
+  shoves = shoves_of(gust, wire.hoop, clamps.on_wire.size)
+  if hold_of(clamps, energy) != :wound_up { return Buffeting { shoves } }
+  wear = wear_rate(gust.weather, tightness_at(energy), stance_of(clamps)) * gust.swell()
+  Buffeting { wear, shoves }
+}
+
 // The wire is pushed downwind, and flaps in waves that run along it.
-pub fn shoves(gust: Gust, hoop: Hoop, clamp_count: Int) -> List<Push> {
+fn shoves_of(gust: Gust, hoop: Hoop, clamp_count: Int) -> List<Push> {
   downwind = across(hoop.center(), up).dot(gust.heading())
   shelter = if clamp_count < 2 { (downwind / furthest_blown).clamp(0.0, 1.0) } else { 0.0 }
 

@@ -27,7 +27,7 @@ view Page() {
       if not session.bout.is_packed { <Coach/> }
       if session.seconds_packed >= packing_end { <Victory/> }
     </section>
-    <aside on.scroll={slider.glide()}>
+    <aside on.scroll={slider.note_scrolling()}>
       <BagPanel/>
       <ClampPanel/>
       <ShapePanel/>

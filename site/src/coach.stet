@@ -6,7 +6,7 @@ import ./session
 live current = advice_for(session.bout)
 
 // The lesson has its own words for the wind.
-live warning = if session.demonstration is none { warning_for(session.bout) } else { none }
+live warning = if session.lesson is none { warning_for(session.bout) } else { none }
 live is_at_risk = @warning?.defense is not none
 live grip_percent = (session.bout.tent.clamps.grip() * 100.0).round().to_int_clamped(0, 100)
 
@@ -19,7 +19,7 @@ pub view Coach() {
     <div role="status">
       if @warning is some(warning) { <p><b>{warning.words()}</b></p> }
       if not @is_at_risk {
-        <p>{session.demonstration?.caption() else words_for(@current)}</p>
+        <p>{session.lesson?.caption() else words_for(@current)}</p>
       }
     </div>
     if session.clamp_count > 1 {

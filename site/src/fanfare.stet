@@ -20,16 +20,16 @@ pub fn mark(occasion: Occasion, center: Vector) {
   // The second clamp often slips just after the first, and shouldn't upstage the burst.
   if occasion != :slip or @showing is none { @showing = Flurry { occasion, center } }
   match occasion {
-    :slip => glide(:triangle, 1900.0, 1500.0, 0.3, 0.12)
-    :packed => glide(:sawtooth, 45.0, 420.0, 0.7, 0.15)
+    :slip => play_tone(:triangle, 1900.0, 1500.0, 0.3, 0.12)
+    :packed => play_tone(:sawtooth, 45.0, 420.0, 0.7, 0.15)
     :burst => {
-      glide(:sine, 170.0, 35.0, 0.7, 0.6)
-      glide(:triangle, 120.0, 520.0, 0.5, 0.15)
+      play_tone(:sine, 170.0, 35.0, 0.7, 0.6)
+      play_tone(:triangle, 120.0, 520.0, 0.5, 0.15)
     }
   }
 }
 
-pub fn click() { glide(:square, 900.0, 300.0, 0.04, 0.06) }
+pub fn click() { play_tone(:square, 900.0, 300.0, 0.04, 0.06) }
 
 pub fn tick(seconds: F64) {
   flurry = @showing else return
@@ -68,8 +68,8 @@ fn speakers() -> AudioContext? {
   @audio
 }
 
-// A tone that slides from one pitch to another as it dies away.
-fn glide(wave: OscillatorType, from_hertz: F64, to_hertz: F64, seconds: F64, loudness: F64) {
+// The tone slides from one pitch to another as it dies away.
+fn play_tone(wave: OscillatorType, from_hertz: F64, to_hertz: F64, seconds: F64, loudness: F64) {
   context = speakers() else return
   (start, end) = (context.current_time, context.current_time + seconds)
 

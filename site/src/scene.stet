@@ -28,7 +28,7 @@ pub fn paint(brush: Brush, time: F64) {
   }
 
   if session.blowing is some(gust) and not is_motion_reduced() { paint_streaks(brush, gust) }
-  if fanfare.showing is some(flurry) { paint_flurry(brush, flurry, is_calm: is_motion_reduced()) }
+  if fanfare.showing is some(flurry) { paint_flurry(brush, flurry, is_motion_reduced()) }
 }
 
 pub fn is_motion_reduced() -> Bool { window.match_media("(prefers-reduced-motion)").matches }

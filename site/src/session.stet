@@ -26,7 +26,7 @@ var last_touched = Color.red
 var steps_owed = 0.0
 
 // The lesson plays until it's over, or the player makes a move.
-pub var demonstration: Lesson? = none
+pub var lesson: Lesson? = none
 pub var had_help = false
 
 pub var is_help_open = false
@@ -62,7 +62,7 @@ pub fn choose_bag(bag: Bag) {
 
 pub fn show_me() {
   start(@bout.bag)
-  @demonstration = Lesson()
+  @lesson = Lesson()
   @had_help = true
 }
 
@@ -75,7 +75,7 @@ fn begin(take fresh: Bout) {
   @bout = fresh
   @skin = Skin(@bout.tent.wire.hoop)
   @seconds_packed = 0.0
-  @demonstration = none
+  @lesson = none
   @had_help = false
 }
 
@@ -89,7 +89,7 @@ pub fn select_next() {
 }
 
 pub fn play(move: Move) {
-  @demonstration = none
+  @lesson = none
   apply(move)
 }
 
@@ -132,7 +132,7 @@ pub fn tick(seconds: F64) {
 }
 
 fn wrestle(seconds: F64) {
-  if demonstrated_move(seconds) is some(move) { apply(move) }
+  if lesson_move(seconds) is some(move) { apply(move) }
   @steps_owed += seconds / step_seconds
   steps = @steps_owed.round()
   @steps_owed -= steps
@@ -146,8 +146,8 @@ fn wrestle(seconds: F64) {
   }
 }
 
-fn demonstrated_move(seconds: F64) -> Move? {
-  if edit @demonstration is some(lesson) { lesson.next_move(@bout, seconds) } else { none }
+fn lesson_move(seconds: F64) -> Move? {
+  if edit @lesson is some(lesson) { lesson.next_move(@bout, seconds) } else { none }
 }
 
 fn zip_up(seconds: F64) {

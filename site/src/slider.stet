@@ -8,7 +8,7 @@ const slop = 16.0
 type Finger = away | landed(x: F64, y: F64, may_tap: Bool) | sliding | scrolling
 
 // This runs while the panel is on the move. A finger that lands then is there to stop it.
-pub action glide() {
+pub action note_scrolling() {
   restart if running
 
   await sleep(150ms)
@@ -30,7 +30,7 @@ pub view Slider(label: Str, least: F64, most: F64, step: F64 = 1.0, setting: F64
   fn land(event: PointerEvent) {
     @held_back = none
     @finger = if event.touch or event.pen {
-      :landed(event.client_x, event.client_y, not glide.running)
+      :landed(event.client_x, event.client_y, not note_scrolling.running)
     } else {
       :away
     }

@@ -1,4 +1,4 @@
-// The fuss that's made when the tent bursts or is packed: flying scraps, a gust, and a big word.
+// The fuss that's made when the tent bursts or is packed: flying scraps, a ring, and a big word.
 import browser
 import math { tau }
 import random
@@ -19,10 +19,10 @@ pub data Flurry { occasion: Occasion, center: Vector, age: F64 = 0.0 }
 pub const leaves = ["#3f7d46", "#d9e87f", "#fff8dc"]
 const confetti = ["#ff8634", "#ffcc40", "#24a0a8"]
 
-pub fn paint_flurry(brush: Brush, flurry: Flurry, is_calm: Bool) {
+pub fn paint_flurry(brush: Brush, flurry: Flurry, is_motion_reduced: Bool) {
   brush.pen.global_alpha = ((flurry_seconds - flurry.age) * 2.5).clamp(0.0, 1.0)
-  if not is_calm {
-    if flurry.occasion == :burst { paint_gust(brush, flurry) }
+  if not is_motion_reduced {
+    if flurry.occasion == :burst { paint_burst_ring(brush, flurry) }
     paint_scraps(brush, flurry)
   }
 
@@ -33,7 +33,7 @@ pub fn paint_flurry(brush: Brush, flurry: Flurry, is_calm: Bool) {
 // The air slows everything, so this rises quickly at first, and levels off at 1.
 fn spread(age: F64) -> F64 { 1.0 - (-4.0 * age).exp() }
 
-fn paint_gust(brush: Brush, flurry: Flurry) {
+fn paint_burst_ring(brush: Brush, flurry: Flurry) {
   reach = spread(flurry.age)
   ring = circle(across(flurry.center, up), 0.8 + 1.4 * reach)
   brush.outline(ring, "rgb(255 255 255 / {(0.7 * (1.0 - reach)).to_fixed(2)})", 0.05)

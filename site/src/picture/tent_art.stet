@@ -7,7 +7,7 @@ import ../rules/wire { Wire }
 import ./brush { Brush, Dye, dye, shadow_of }
 import ./skin { index_of, openness, ring_count }
 
-const calm_wire = dye(23.0, 57.0, 74.0)
+const relaxed_wire = dye(23.0, 57.0, 74.0)
 const strained_wire = dye(226.0, 38.0, 72.0)
 
 // Ring 0 is the crown. The door faces the camera at first.
@@ -95,7 +95,7 @@ fn paint_bend(brush: Brush, web: [Vector], wire: Wire, joint: Spot) {
   pen.begin_path()
   pen.move_to(from.x, from.y)
   pen.quadratic_curve_to(corner.x, corner.y, to.x, to.y)
-  pen.stroke_style = (calm_wire + (strained_wire - calm_wire) * strain).css()
+  pen.stroke_style = (relaxed_wire + (strained_wire - relaxed_wire) * strain).css()
   pen.line_width = 2.0 * wire_radius * corner.scale
   pen.stroke()
 

@@ -12,9 +12,9 @@ import ./weather { Gust, Weather, blowing, gust_at }
 import ./wire { step_seconds }
 
 // A tent with fewer joules than this in it has opened.
-const open_energy = 2.0
+const opened_threshold = 2.0
 
-// All that a player can do.
+// What a player can do to the tent or a clamp. Swapping the bag touches neither, and isn't a move.
 pub type Move =
   | move_mark(Way)
   | clamp(Spot)
@@ -143,7 +143,7 @@ pub fn Bout.advance(edit self, steps: Int) -> List<Color> {
   is_running = @has_begun()
   slipped = @tent.advance(steps, weather: if is_running { @weather } else { :calm }, clock: @clock)
   if is_running { @clock += steps }
-  @is_leaping = @is_leaping and @tent.wire.stored_energy() >= open_energy
+  @is_leaping = @is_leaping and @tent.wire.stored_energy() >= opened_threshold
   @extent = measure(@tent.wire.hoop)
   @is_packed = @is_at_bag() and @bag.accepts(@extent)
   proof packing.measuring_is_enough(@tent.wire.hoop, @bag)

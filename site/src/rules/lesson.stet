@@ -1,4 +1,5 @@
-// A demonstration of the fold. It makes only the moves that a player can.
+// The lesson that Show me gives, which folds and packs the tent. It makes only the moves that a
+// player can.
 import ./bag
 import ./bout { Bout, Move }
 import ./clamp { Pose }

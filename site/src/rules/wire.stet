@@ -57,12 +57,13 @@ pub fn Wire.energy_at(self, joint: Spot) -> F64 {
   spring.joint_energy(@frames[previous(joint)], @frames[joint])
 }
 
-const open_energy = Wire.open().energy_at(0)
+// Even the open hoop is bent, so each of its joints holds this many joules.
+const resting_joint_energy = Wire.open().energy_at(0)
 
 // The joules that the wire holds, beyond those of the open hoop.
 pub fn Wire.stored_energy(self) -> F64 {
   var total = 0.0
-  for joint in 0..segment_count { total += @energy_at(joint) - open_energy }
+  for joint in 0..segment_count { total += @energy_at(joint) - resting_joint_energy }
   max(0.0, total)
 }
 

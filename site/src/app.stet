@@ -1,6 +1,6 @@
 import icons { Icon }
 
-import ./bag_panel { BagPanel, Gauges, Victory }
+import ./bag_panel { BagPanel, Gauges }
 import ./clamp_panel { ClampPanel }
 import ./close_up { CloseUp }
 import ./coach { Coach }
@@ -12,6 +12,7 @@ import ./session
 import ./slider
 import ./stage { Stage }
 import ./trophies { ShapePanel }
+import ./victory { Victory }
 import ./windsock { Windsock }
 
 view Page() {

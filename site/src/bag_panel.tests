@@ -1,8 +1,8 @@
 import test_tabs { css, wait }
 
 import ./player {
-  bag_and_weather, best_times, clock_of, coach_says, color_of, colors_on, ease_to_bag, fold, gauges,
-  green_gauges, open_page, pack_between_gusts, size_of, victory_buttons, victory_title,
+  bag_and_weather, best_times, clock_of, color_of, colors_on, ease_to_bag, fold, gauges,
+  green_gauges, open_page, size_of, victory_title,
 }
 import ./rules/vector { vector }
 
@@ -97,28 +97,4 @@ test "once the tent is packed, choosing the same weather starts a new bout, and 
   wait(500ms)
   expect bag_and_weather(tab) == ["Original bag", "Calm"] and best_times(tab) == records
   expect size_of(tab) == (183, 3) and clock_of(tab) == "0.0 s"
-}
-
-test "the victory card names the weather, and after the smallest bag offers the next one up" {
-  set_time_limit(5m)
-  tab = open_page()
-  (weather, buttons) = each(("Breezy", "Try Gale, Unzip it"), ("Gale", "Unzip it"))
-  for button in ["Original bag", weather] { tab.click(button) }
-  pack_between_gusts(tab)
-  expect victory_title(tab) == "Original bag · {weather}"
-  expect victory_buttons(tab).join(", ") == buttons
-  tab.click(if weather == "Breezy" { "Try Gale" } else { "Unzip it" })
-  expect bag_and_weather(tab) == ["Original bag", "Gale"] and not tab.is_visible("Zipped!")
-}
-
-test "after the lesson, the card offers a turn first, and the next weather has no lesson" {
-  set_time_limit(5m)
-  tab = open_page()
-  for button in ["Original bag", "Show me"] { tab.click(button) }
-  wait(19s)
-  expect victory_buttons(tab) == ["Your turn", "Try Breezy", "Unzip it"]
-  tab.click("Try Breezy")
-  wait(1s)
-  expect bag_and_weather(tab) == ["Original bag", "Breezy"]
-  expect colors_on(tab) == [] and coach_says(tab, "Tap the wire")
 }

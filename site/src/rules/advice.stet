@@ -116,17 +116,16 @@ pub fn advice_for(bout: Bout) -> Advice {
 // The wind's wear takes up to 1.5 s to mend after a gust, and easing off is no cure for it.
 fn is_slipping(bout: Bout) -> Bool {
   is_windworn =
-    [0, 3 * second / 2].any(ago => { blowing(gust_at(bout.weather, bout.clock - ago)) is not none })
-
+    [0, 3 * second / 2].any(ago => blowing(gust_at(bout.weather, bout.clock - ago)) is not none)
   is_overloaded = bout.tent.clamps.on_wire.any((_, clamp) => clamp.load > 1.0)
   bout.tent.clamps.grip() < 0.9 and (is_overloaded or not is_windworn)
 }
 
 // The advice is about the first stage of the fold that isn't done. But a gust takes the blame if
-// the player has kept to the recipe, since nothing can settle in it. It also takes the blame for
-// coils that it flaps in and out of fitting, or the word to keep still would come and go too.
+// the fold has only to settle, since nothing can settle in it. It also takes the blame for coils
+// that it flaps in and out of fitting, or the word to keep still would come and go too.
 fn folding_advice(bout: Bout, fold: Fold) -> Advice {
-  next_step = recipe_advice(bout, fold)
+  next_step = stage_advice(bout, fold)
   if bout.blowing_gust() is not none and (next_step is none or are_coils_only_too_thick(bout)) {
     return if is_risky_to_carry(bout) { :blown_keep_still } else { :blown_let_it_pass }
   }
@@ -140,7 +139,7 @@ fn are_coils_only_too_thick(bout: Bout) -> Bool {
 
 // The stages are to clamp, squeeze, twist, tune and square up, and each needs those before it. This
 // is none once they're all done, and the fold has only to settle.
-fn recipe_advice(bout: Bout, fold: Fold) -> Advice? {
+fn stage_advice(bout: Bout, fold: Fold) -> Advice? {
   // Clamp. Extra clamps stop the wire from buckling, so they may only stay on an opposite pair
   // that's already wound.
   if fold.has_extra_clamps() and (fold.is_underwound() or not fold.is_opposite()) {
@@ -185,7 +184,7 @@ fn is_near_miss(bout: Bout) -> Bool {
     and bout.extent.thickness <= bout.bag.thickness + near_miss
 }
 
-// The last of the gap is closed last, since leveling the clamps shortens it too.
+// A gap that's a little wide is closed last, since leveling the clamps shortens it too.
 fn squaring_advice(fold: Fold) -> Advice? {
   if fold.is_rolled() { return :rolled }
   if fold.is_sloping() { return :not_level }

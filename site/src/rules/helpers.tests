@@ -90,7 +90,7 @@ pub fn watch(edit tent: Tent, seconds: F64, most_bend: F64 = 90.0) -> ignorable 
   slipped
 }
 
-// The same fold without a bout, so that the wire can be watched all the way.
+// A fold without a bout, so that the wire can be watched all the way. It has no gust to wait for.
 pub fn folded_tent(gap: F64 = 0.66, twist: F64 = 360.0, roll: F64 = 0.0) -> Tent {
   var tent = Tent()
   expect tent.clamp(24) == :red and tent.clamp(0) == :blue
